@@ -1,0 +1,23 @@
+# Notes
+
+## Open questions about the spec
+- **Is a share an amount or a proportion?** Here it's an amount of weight, as a guarantee is, and
+  "furthest over" is the weight held minus the share. Shares may add up to more than the budget.
+- **What if the inserter is furthest over, but has nothing left to evict?** It's refused. Moving on to
+  the next owner would let one huge entry push everyone else down to their guarantees.
+- **What if an owner's least important entry is so heavy that evicting it would break the guarantee?**
+  It's passed over for the next one that may go. Otherwise one heavy entry would shield all the rest.
+- **Should a new entry be refused if it's less important than those it would evict?** It isn't.
+  Importance only orders the entries that one owner already has.
+- **Should pins be limited?** The spec gives no limit, so there's none. An owner that pins borrowed
+  space keeps it, even from an owner that's below its guarantee.
+
+## Rules that must always hold
+1. The entries never weigh more than the budget.
+2. A pinned entry is never evicted.
+3. Nobody else's insertion pushes me below my guarantee.
+4. An insertion that's refused changes nothing.
+5. No entry vanishes: whatever an insertion takes out is handed back, once.
+6. While I'm within my share, I lose nothing to an owner that ends up over its own.
+7. Idle space is free to use. When room has to be made, it comes from the owner furthest over its
+   share, least important entry first.

@@ -1,0 +1,2 @@
+# fairmap
+A map with one weight budget that many owners share. SPEC.md describes it.
