@@ -3,6 +3,12 @@
 pub module
 
 import ./core/account as accounting { Account }
+import ./core/planner { Request, Victim }
+import ./core/standings { Standings }
+import ./core/queue
+
+// The weight of a stored entry, which is at least 1.
+pub type Weight = queue.Weight
 
 // A value, with its weight and its importance.
 pub type Entry<V: Owned> = accounting.Entry<V>
@@ -21,10 +27,15 @@ TermsError is Shown {
   }
 }
 
-pub type Refusal = unknown_owner | weight_not_positive | heavier_than_budget | full
+// Why an insertion was refused. README.md explains each case.
+pub type Refusal = planner.Refusal
+
+pub data Evicted<Owner: Owned, K: Owned, V: Owned> { owner: Owner, key: K, entry: Entry<V> }
 
 // What an insertion did. Either way, any value that isn't in the map afterward is handed back.
-pub type Outcome<V: Owned> = stored(replaced: Entry<V>?) | refused(reason: Refusal, value: V)
+pub type Outcome<Owner: Owned, K: Owned, V: Owned> =
+  | stored(evicted: List<Evicted<Owner, K, V>>, replaced: Entry<V>?)
+  | refused(reason: Refusal, value: V)
 
 // Each owner has keys of its own, so two owners that use the same key have two entries.
 pub type FairMap<Owner: Key + Copy + Owned, K: Key + Copy + Owned, V: Owned> {
@@ -32,6 +43,8 @@ pub type FairMap<Owner: Key + Copy + Owned, K: Key + Copy + Owned, V: Owned> {
   pub readonly used: Size = 0,        // The weight of all the entries.
   pub readonly guaranteed: Size = 0,  // The sum of all the guarantees.
   accounts: Map<Owner, Account<K, V>> = Map(),
+  standings: Standings<Owner> = Standings.new(),
+  joins: Int = 0,
 }
   claim @used <= @budget
   claim @used == @accounts.entry_list().sum(pair => pair.value.used)
@@ -48,21 +61,30 @@ pub fn FairMap.set_owner(edit self, owner: Owner, share: Size, guarantee: Size =
   guaranteed = @guaranteed - (@accounts.get(owner)?.guarantee else 0) + guarantee
   if guaranteed > @budget { fail :guarantees_over_budget }
 
-  edit account = @accounts.get_or_insert(owner, Account.new())
+  if not @accounts.has(owner) {
+    @accounts[owner] = Account.new(@joins)
+    @joins += 1
+  }
+
+  edit account = @accounts[owner]
+  was = account.standing()
   account.share = share
   account.guarantee = guarantee
+  @standings.update(owner, was, account.standing())
   @guaranteed = guaranteed
 }
 
 // Removes an owner and hands back all of its entries, or returns none if there's no such owner.
 pub fn FairMap.remove_owner(edit self, owner: Owner) -> Map<K, Entry<V>>? {
   account = try @accounts.swap_remove(owner)
+  @standings.update(owner, account.standing(), none)
   @used -= account.used
   @guaranteed -= account.guarantee
   account.into_entries()
 }
 
-// Stores a value, in place of any that the owner has under this key.
+// Stores a value, in place of any that the owner has under this key, and evicts others if it needs
+// their space. Of an owner's entries, those with the lowest importance go first.
 pub fn FairMap.insert(
   edit self,
   owner: Owner,
@@ -70,25 +92,47 @@ pub fn FairMap.insert(
   take value: V,
   weight: Int,
   importance: Int = 0,
-) -> Outcome<V> {
-  edit account = @accounts.get(owner) else return :refused(:unknown_owner, value)
+) -> Outcome<Owner, K, V> {
+  victims = @plan(owner, key, weight) catch reason { return :refused(reason, value) }
+  evicted = @evict(victims)
+  replaced = @remove(owner, key)
+
+  edit account = @accounts[owner]
+  was = account.standing()
+  account.add(key, value, weight, importance)
+  @standings.update(owner, was, account.standing())
+  @used += weight
+  :stored(evicted, replaced)
+}
+
+fn FairMap.plan(self, owner: Owner, key: K, weight: Int) -> List<Victim<Owner, K>> fails Refusal {
+  account = @accounts.get(owner) else fail :unknown_owner
 
   // Entries that weighed nothing could fill memory without ever filling the budget.
-  if weight <= 0 { return :refused(:weight_not_positive, value) }
-  if weight > @budget { return :refused(:heavier_than_budget, value) }
-  used = @used - account.weight_of(key) + weight
-  if used > @budget { return :refused(:full, value) }
+  if weight <= 0 { fail :weight_not_positive }
+  if weight > @budget { fail :heavier_than_budget }
 
-  replaced = account.remove(key)
-  account.add(key, Entry { value, weight, importance })
-  @used = used
-  :stored(replaced)
+  shortfall = @used - account.weight_of(key) + weight - @budget
+  if shortfall <= 0 { return [] }
+  planner.plan(@accounts, @standings, Request { owner, key, weight }, shortfall)
+}
+
+fn FairMap.evict(edit self, victims: [Victim<Owner, K>]) -> List<Evicted<Owner, K, V>> {
+  var evicted = List<Evicted<Owner, K, V>>()
+  for victim in victims {
+    entry = @remove(victim.owner, victim.candidate.key) else panic("a victim is in the map")
+    evicted.push(Evicted { owner: victim.owner, key: victim.candidate.key, entry })
+  }
+
+  evicted
 }
 
 // Removes an entry and hands it back, or returns none if there's no such entry.
 pub fn FairMap.remove(edit self, owner: Owner, key: K) -> Entry<V>? {
   edit account = try @accounts.get(owner)
+  was = account.standing()
   entry = try account.remove(key)
+  @standings.update(owner, was, account.standing())
   @used -= entry.weight
   entry
 }

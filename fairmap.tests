@@ -25,7 +25,7 @@ test "two owners that use the same key have two entries" {
 test "a replaced entry is handed back, and its space is reused" {
   var cache = cache_of(10, [("ann", 10, 0)])
   _ = cache.insert("ann", "a", "apple", 8)
-  expect cache.insert("ann", "a", "apricot", 10) is :stored(some(replaced))
+  expect cache.insert("ann", "a", "apricot", 10) is :stored([], some(replaced))
     and replaced.value == "apple"
   expect cache.used == 10
 }
@@ -64,4 +64,110 @@ test "removing an owner hands back its entries, and frees its guarantee" {
   expect cache.remove_owner("ann") is some(entries) and entries.get("a")?.value == "apple"
   expect cache.used == 0 and cache.guaranteed == 0
   expect cache.keys("ann") is none and cache.remove_owner("ann") is none
+}
+
+// Inserts an entry whose value is its key, and returns the keys that were evicted.
+fn put(edit cache: Cache, owner: Str, key: Str, weight: Int, importance: Int = 0) -> List<Text> {
+  match cache.insert(owner, key, key, weight, importance) {
+    :stored(evicted, _) => {
+      expect evicted.all(
+        gone => gone.entry.value == gone.key and cache.get(gone.owner, gone.key) is none
+      )
+      evicted.map(gone => gone.key)
+    }
+    :refused(reason, _) => fail reason
+  }
+}
+
+// Gives Ann the entries a1, a2 and so on, with these weights, and likewise for other owners.
+fn fill(edit cache: Cache, owner: Str, weights: [Int]) {
+  for at, weight in weights {
+    expect put(edit cache, owner, "{owner[..1]}{at + 1}", weight).is_empty()
+  }
+}
+
+test "each eviction comes from whoever is then furthest over their share" {
+  var cache = cache_of(12, [("ann", 2, 0), ("bob", 4, 0), ("cy", 6, 0)])
+  fill(edit cache, "ann", [1, 1, 1, 1, 1])
+  fill(edit cache, "bob", [2, 2, 2, 1])
+  expect put(edit cache, "cy", "c1", 6) == ["a1", "b1", "a2", "a3", "b2"]
+}
+
+test "an owner's least important entries go first, and of those the oldest" {
+  var cache = cache_of(4, [("ann", 0, 0), ("bob", 4, 0)])
+  for (key, importance) in [
+    ("top", Int.max_value()),
+    ("old", 0),
+    ("low", Int.min_value()),
+    ("new", 0),
+  ] {
+    _ = put(edit cache, "ann", key, 1, importance)
+  }
+
+  expect put(edit cache, "bob", "b1", 4) == ["low", "old", "new", "top"]
+}
+
+test "a noisy owner evicts its own entries" {
+  var cache = cache_of(10, [("ann", 5, 0), ("noisy", 5, 0)])
+  fill(edit cache, "ann", [2, 2])
+  for n in 0..100 { _ = put(edit cache, "noisy", "n{n}", 1, importance: 99) }
+  expect cache.usage("ann")?.used == 4 and cache.usage("noisy")?.used == 6
+}
+
+test "one huge entry can't push out an owner that's within its share" {
+  var cache = cache_of(10, [("ann", 5, 0), ("noisy", 5, 0)])
+  fill(edit cache, "ann", [2, 2])
+  fill(edit cache, "noisy", [3, 3])
+  expect put(edit cache, "noisy", "huge", 7) fails :over_share
+  expect cache.keys("noisy") == ["n1", "n2"] and cache.used == 10
+}
+
+test "the inserter gives before an owner that's just as far over" {
+  var cache = cache_of(5, [("ann", 2, 0), ("bob", 2, 0)])
+  fill(edit cache, "ann", [1, 1, 1])
+  fill(edit cache, "bob", [1, 1])
+  expect put(edit cache, "bob", "b3", 1) == ["b1"]
+}
+
+test "an entry that a guarantee needs is passed over for a lighter one" {
+  var cache = cache_of(10, [("ann", 5, 5), ("bob", 5, 0)])
+  fill(edit cache, "ann", [6, 2, 2])
+  expect put(edit cache, "bob", "b1", 5) fails :protected
+  expect cache.used == 10
+  expect put(edit cache, "bob", "b1", 4) == ["a2", "a3"]
+}
+
+test "an owner can reach its guarantee when the shares add up to more than the budget" {
+  var cache = cache_of(10, [("ann", 4, 4), ("bob", 100, 0)])
+  fill(edit cache, "ann", [2])
+  fill(edit cache, "bob", [2, 2, 2, 2])
+  expect put(edit cache, "ann", "a2", 2) == ["b1"]
+  expect put(edit cache, "ann", "a3", 2) == ["a1"]
+}
+
+test "an entry that grows isn't evicted to make room for itself, and survives a refusal" {
+  var cache = cache_of(10, [("ann", 5, 0), ("bob", 5, 4)])
+  fill(edit cache, "ann", [3, 3])
+  fill(edit cache, "bob", [4])
+  expect put(edit cache, "ann", "a1", 7) fails :protected
+  expect cache.entry("ann", "a1")?.weight == 3
+  expect put(edit cache, "ann", "a1", 6) == ["a2"]
+}
+
+test "new terms evict nothing, and apply to the next insertion" {
+  var cache = cache_of(4, [("ann", 2, 2), ("bob", 1, 0), ("cy", 1, 0)])
+  fill(edit cache, "ann", [1, 1])
+  fill(edit cache, "bob", [1, 1])
+  cache.set_owner("ann", 0)
+  expect cache.used == 4
+  expect put(edit cache, "cy", "c1", 1) == ["a1"]
+}
+
+test "the largest budget, shares and weights don't overflow" {
+  most = Size.largest()
+  var cache = cache_of(most, [("ann", 0, 0), ("bob", most, most)])
+  fill(edit cache, "ann", [most])
+  expect put(edit cache, "ann", "a2", most) == ["a1"]
+  expect put(edit cache, "bob", "b1", most) == ["a2"]
+  expect put(edit cache, "ann", "a3", most) fails :protected
 }

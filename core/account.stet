@@ -1,28 +1,47 @@
 // One owner's part of the map.
 
+import ./queue { Candidate, Queue, Rank, Weight }
+import ./standings { Standing }
+
 // A value, and what the map knows about it.
-pub data Entry<V: Owned> { value: V, weight: Size, importance: Int }
+pub type Entry<V: Owned> {
+  pub value: V,
+  pub readonly weight: Weight,
+  pub readonly importance: Int,
+  arrival: Int,
+}
+
+fn rank_of<V: Owned>(entry: Entry<V>) -> Rank {
+  Rank { importance: entry.importance, arrival: entry.arrival }
+}
 
 pub type Account<K: Key + Copy + Owned, V: Owned> {
   pub share: Size = 0,
   pub guarantee: Size = 0,
+  pub readonly joined: Int,  // How many owners were added to the map before this one.
   pub readonly used: Size = 0,
   pub readonly entries: Map<K, Entry<V>> = Map(),
+  pub readonly queue: Queue<K> = Queue.new(),
+  arrivals: Int = 0,
 }
   claim @used == @entries.entry_list().sum(pair => pair.value.weight)
 
-pub fn Account.new() -> Account<K, V> { Account {} }
+pub fn Account.new(joined: Int) -> Account<K, V> { Account { joined } }
 
 // Adds an entry under a key that isn't in use.
-pub fn Account.add(edit self, key: K, take entry: Entry<V>) {
+pub fn Account.add(edit self, key: K, take value: V, weight: Weight, importance: Int) {
   proved require not @entries.has(key)
 
-  @used += entry.weight
+  entry = Entry { value, weight, importance, arrival: @arrivals }
+  @queue.add(Candidate { key, rank: rank_of(entry), weight })
   @entries[key] = entry
+  @used += weight
+  @arrivals += 1
 }
 
 pub fn Account.remove(edit self, key: K) -> Entry<V>? {
   entry = try @entries.swap_remove(key)
+  @queue.remove(rank_of(entry))
   @used -= entry.weight
   entry
 }
@@ -30,6 +49,14 @@ pub fn Account.remove(edit self, key: K) -> Entry<V>? {
 pub fn Account.value_of(self, key: K) -> edit V? { (try @entries.get(key)).value }
 
 // Returns the weight that's stored under a key, which is 0 if the key isn't in use.
-pub fn Account.weight_of(self, key: K) -> Size { @entries.get(key)?.weight else 0 }
+pub fn Account.weight_of(self, key: K) -> Size {
+  if @entries.get(key) is some(entry) { entry.weight } else { 0 }
+}
+
+// Returns none if there's no entry that another owner could evict.
+pub fn Account.standing(self) -> Standing? {
+  _ = try @queue.first(none, @used - @guarantee)
+  Standing { spare: @share - @used, joined: @joined }
+}
 
 pub fn Account.into_entries(take self) -> Map<K, Entry<V>> { take @entries }

@@ -10,7 +10,9 @@ pub data Rank { importance: Int, arrival: Int }
 
 pub Rank is Ordered
 
-pub data Candidate<K: Owned> { key: K, rank: Rank, weight: Size }
+pub type Weight = Size where it > 0
+
+pub data Candidate<K: Owned> { key: K, rank: Rank, weight: Weight }
 
 pub type Queue<K: Owned> { root: Tree<K> = none }
 
@@ -21,7 +23,7 @@ type Node<K: Owned> {
   left: Tree<K> = none,
   right: Tree<K> = none,
   height: Int = 1,
-  lightest: Size,  // The least weight in this node and those below it.
+  lightest: Weight,  // The least weight in this node and those below it.
 }
 
 pub fn Queue.new() -> Queue<K> { Queue {} }
