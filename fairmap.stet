@@ -10,7 +10,7 @@ import ./core/queue
 // The weight of a stored entry, which is at least 1.
 pub type Weight = queue.Weight
 
-// A value, with its weight and its importance.
+// A value, with its weight, its importance and whether it's pinned.
 pub type Entry<V: Owned> = accounting.Entry<V>
 
 // An owner's terms, and the weight of its entries.
@@ -84,7 +84,8 @@ pub fn FairMap.remove_owner(edit self, owner: Owner) -> Map<K, Entry<V>>? {
 }
 
 // Stores a value, in place of any that the owner has under this key, and evicts others if it needs
-// their space. Of an owner's entries, those with the lowest importance go first.
+// their space. Of an owner's entries, those with the lowest importance go first. If the entry that
+// it replaces was pinned, so is the new one.
 pub fn FairMap.insert(
   edit self,
   owner: Owner,
@@ -99,7 +100,7 @@ pub fn FairMap.insert(
 
   edit account = @accounts[owner]
   was = account.standing()
-  account.add(key, value, weight, importance)
+  account.add(key, value, weight, importance, replaced?.is_pinned else false)
   @standings.update(owner, was, account.standing())
   @used += weight
   :stored(evicted, replaced)
@@ -135,6 +136,35 @@ pub fn FairMap.remove(edit self, owner: Owner, key: K) -> Entry<V>? {
   @standings.update(owner, was, account.standing())
   @used -= entry.weight
   entry
+}
+
+// Keeps an entry from being evicted until it's unpinned. Returns false if there's no such entry.
+pub fn FairMap.pin(edit self, owner: Owner, key: K) -> Bool {
+  entry = @entry(owner, key) else return false
+  @mark(owner, key, entry.importance, is_pinned: true)
+  true
+}
+
+// Lets an entry be evicted again, however many times it was pinned. Returns false if there's no
+// such entry.
+pub fn FairMap.unpin(edit self, owner: Owner, key: K) -> Bool {
+  entry = @entry(owner, key) else return false
+  @mark(owner, key, entry.importance, is_pinned: false)
+  true
+}
+
+// Returns false if there's no such entry.
+pub fn FairMap.set_importance(edit self, owner: Owner, key: K, importance: Int) -> Bool {
+  entry = @entry(owner, key) else return false
+  @mark(owner, key, importance, entry.is_pinned)
+  true
+}
+
+fn FairMap.mark(edit self, owner: Owner, key: K, importance: Int, is_pinned: Bool) {
+  edit account = @accounts[owner]
+  was = account.standing()
+  account.mark(key, importance, is_pinned)
+  @standings.update(owner, was, account.standing())
 }
 
 // Returns a value to read, or to change in place. Its weight stays as it was given.

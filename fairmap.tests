@@ -171,3 +171,46 @@ test "the largest budget, shares and weights don't overflow" {
   expect put(edit cache, "bob", "b1", most) == ["a2"]
   expect put(edit cache, "ann", "a3", most) fails :protected
 }
+
+test "a pinned entry is passed over, and gets its old place back when it's unpinned" {
+  var cache = cache_of(3, [("ann", 0, 0), ("bob", 3, 0)])
+  fill(edit cache, "ann", [1, 1, 1])
+  expect cache.pin("ann", "a1")
+  expect put(edit cache, "bob", "b1", 3) fails :protected
+  expect put(edit cache, "bob", "b1", 1) == ["a2"]
+  expect cache.unpin("ann", "a1")
+  expect put(edit cache, "bob", "b2", 1) == ["a1"]
+}
+
+test "an owner doesn't evict its own pinned entry, even after it's replaced or reranked" {
+  var cache = cache_of(2, [("ann", 2, 0)])
+  fill(edit cache, "ann", [1])
+  expect cache.pin("ann", "a1")
+  _ = put(edit cache, "ann", "a1", 2)
+  expect cache.set_importance("ann", "a1", -5)
+  expect put(edit cache, "ann", "a2", 1) fails :protected
+  expect cache.remove("ann", "a1") is some(entry) and entry.is_pinned
+}
+
+test "when the owner furthest over is all pinned, only one within its share moves on to the next" {
+  var cache = cache_of(10, [("hog", 2, 0), ("ann", 4, 1), ("bob", 2, 0)])
+  fill(edit cache, "hog", [6])
+  fill(edit cache, "ann", [1, 1, 1, 1])
+  expect cache.pin("hog", "h1")
+  expect put(edit cache, "bob", "b1", 3) fails :over_share
+  expect put(edit cache, "bob", "b1", 2) == ["a1", "a2"]
+}
+
+test "raising an entry's importance moves it back in the queue" {
+  var cache = cache_of(2, [("ann", 2, 0)])
+  fill(edit cache, "ann", [1, 1])
+  expect cache.set_importance("ann", "a1", 1)
+  expect put(edit cache, "ann", "a3", 1) == ["a2"]
+}
+
+test "an entry that isn't there can't be pinned, unpinned or reranked" {
+  var cache = cache_of(2, [("ann", 2, 0)])
+  owner = each("ann", "eve")
+  expect not cache.pin(owner, "a") and not cache.unpin(owner, "a")
+  expect not cache.set_importance(owner, "a", 1)
+}

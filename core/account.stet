@@ -8,6 +8,7 @@ pub type Entry<V: Owned> {
   pub value: V,
   pub readonly weight: Weight,
   pub readonly importance: Int,
+  pub readonly is_pinned: Bool,
   arrival: Int,
 }
 
@@ -21,7 +22,7 @@ pub type Account<K: Key + Copy + Owned, V: Owned> {
   pub readonly joined: Int,  // How many owners were added to the map before this one.
   pub readonly used: Size = 0,
   pub readonly entries: Map<K, Entry<V>> = Map(),
-  pub readonly queue: Queue<K> = Queue.new(),
+  pub readonly queue: Queue<K> = Queue.new(),  // The entries that aren't pinned.
   arrivals: Int = 0,
 }
   claim @used == @entries.entry_list().sum(pair => pair.value.weight)
@@ -29,11 +30,18 @@ pub type Account<K: Key + Copy + Owned, V: Owned> {
 pub fn Account.new(joined: Int) -> Account<K, V> { Account { joined } }
 
 // Adds an entry under a key that isn't in use.
-pub fn Account.add(edit self, key: K, take value: V, weight: Weight, importance: Int) {
+pub fn Account.add(
+  edit self,
+  key: K,
+  take value: V,
+  weight: Weight,
+  importance: Int,
+  is_pinned: Bool,
+) {
   proved require not @entries.has(key)
 
-  entry = Entry { value, weight, importance, arrival: @arrivals }
-  @queue.add(Candidate { key, rank: rank_of(entry), weight })
+  entry = Entry { value, weight, importance, is_pinned, arrival: @arrivals }
+  if not is_pinned { @queue.add(Candidate { key, rank: rank_of(entry), weight }) }
   @entries[key] = entry
   @used += weight
   @arrivals += 1
@@ -44,6 +52,19 @@ pub fn Account.remove(edit self, key: K) -> Entry<V>? {
   @queue.remove(rank_of(entry))
   @used -= entry.weight
   entry
+}
+
+// Changes what decides when an entry is evicted. It keeps its age.
+pub fn Account.mark(edit self, key: K, importance: Int, is_pinned: Bool) {
+  require @entries.has(key)
+
+  edit entry = @entries[key]
+  @queue.remove(rank_of(entry))
+  entry.importance = importance
+  entry.is_pinned = is_pinned
+  if not is_pinned {
+    @queue.add(Candidate { key, rank: rank_of(entry), weight: entry.weight })
+  }
 }
 
 pub fn Account.value_of(self, key: K) -> edit V? { (try @entries.get(key)).value }
