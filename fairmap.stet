@@ -106,6 +106,13 @@ pub fn FairMap.insert(
   :stored(evicted, replaced)
 }
 
+// Returns the owner and key of each entry that this insertion would evict, or fails with the reason
+// that it would be refused. It changes nothing.
+pub fn FairMap.would_evict(self, owner: Owner, key: K, weight: Int) -> List<(Owner, K)>
+    fails Refusal {
+  @plan(owner, key, weight).map(victim => (victim.owner, victim.candidate.key))
+}
+
 fn FairMap.plan(self, owner: Owner, key: K, weight: Int) -> List<Victim<Owner, K>> fails Refusal {
   account = @accounts.get(owner) else fail :unknown_owner
 

@@ -214,3 +214,11 @@ test "an entry that isn't there can't be pinned, unpinned or reranked" {
   expect not cache.pin(owner, "a") and not cache.unpin(owner, "a")
   expect not cache.set_importance(owner, "a", 1)
 }
+
+test "a preview says what would be evicted, or why the entry would be refused" {
+  var cache = cache_of(4, [("ann", 2, 2), ("bob", 2, 0)])
+  fill(edit cache, "ann", [2, 2])
+  expect cache.would_evict("bob", "b1", 2) == [("ann", "a1")]
+  expect cache.would_evict("bob", "b1", 3) fails :protected
+  expect "{Refusal.protected}" == "pins and guarantees protect the space that the entry needs"
+}

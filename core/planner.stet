@@ -12,6 +12,18 @@ pub type Refusal =
   | over_share  // Only owners that are no further over their shares have anything left to give.
   | protected   // All that's left is pinned, or is held by a guarantee.
 
+pub Refusal is Shown {
+  fn text(self) -> Text {
+    match self {
+      :unknown_owner => "the map has no such owner"
+      :weight_not_positive => "an entry has to weigh at least 1"
+      :heavier_than_budget => "the entry weighs more than the whole budget"
+      :over_share => "the owner would be over its share, and nobody further over can make room"
+      :protected => "pins and guarantees protect the space that the entry needs"
+    }
+  }
+}
+
 pub data Request<Owner: Owned, K: Owned> { owner: Owner, key: K, weight: Weight }
 pub data Victim<Owner: Owned, K: Owned> { owner: Owner, candidate: Candidate<K> }
 
