@@ -1,0 +1,68 @@
+// Times insertions into a full map of a million entries, and checks what they did.
+
+import fairmap { FairMap }
+import random
+
+const entries = 1_000_000
+
+type Table = FairMap<Int, Int, Int>
+
+// Returns how many entries were evicted, or none if the insertion was refused.
+fn put(edit table: Table, owner: Int, key: Int, weight: Int, importance: Int = 0) -> Int? {
+  match table.insert(owner, key, key, weight, importance) {
+    :stored(evicted, _) => evicted.size
+    :refused(..) => none
+  }
+}
+
+fn timed(name: Str, count: Int, step: fn(Int) -> Bool) {
+  start = Clock.monotonic()
+  for n in 0..count {
+    if not step(n) { panic("an insertion didn't end as it should have") }
+  }
+
+  nanoseconds = (Clock.monotonic() - start).micros() * 1000 / count
+  Console.print("{name}: {nanoseconds.with_commas()} ns each")
+}
+
+fn churn(owners: Int) {
+  var table = Table.new(entries), rng = random.new(1)
+  for owner in 0..owners { table.set_owner(owner, share: entries / owners) }
+  timed("filling, owners = {owners}", entries, n => {
+    put(edit table, n % owners, n, 1, rng.below(1000)) == 0
+  })
+
+  timed("evicting, owners = {owners}", entries, n => {
+    put(edit table, rng.below(owners), entries + n, 1, rng.below(1000)) == 1
+  })
+}
+
+// Owner 0 can spare a weight of 1, and its only entry that's so light is the last of a million.
+fn behind_a_guarantee() {
+  var table = Table.new(2 * entries + 1)
+  table.set_owner(0, share: 2 * entries, guarantee: 2 * entries)
+  table.set_owner(1, share: 1)
+  for key in 0..entries { _ = put(edit table, 0, key, 2) }
+  timed("passing over a million protected entries", entries, _ => {
+    put(edit table, 0, -1, 1, importance: 1) == 0
+      and put(edit table, 1, 0, 1) == 1
+      and table.remove(1, 0) is not none
+  })
+}
+
+fn all_at_once() {
+  var table = Table.new(entries)
+  for owner in 0..1000 { table.set_owner(owner, share: 0) }
+  table.set_owner(-1, share: entries)
+  for key in 0..entries { _ = put(edit table, key % 1000, key, 1) }
+  _ = table.pin(0, 0)
+  timed("refusing after planning a million", 1, _ => put(edit table, -1, 0, entries) is none)
+  _ = table.unpin(0, 0)
+  timed("evicting a million at once", 1, _ => put(edit table, -1, 0, entries) == entries)
+}
+
+fn main() {
+  for owners in [1, 1000, 100_000] { churn(owners) }
+  behind_a_guarantee()
+  all_at_once()
+}
