@@ -26,6 +26,14 @@ pub type Account<K: Key + Copy + Owned, V: Owned> {
   arrivals: Int = 0,
 }
   claim @used == @entries.entry_list().sum(pair => pair.value.weight)
+  claim every candidate: Candidate<K> {
+    if @queue.has(candidate) { describes(@entries, candidate) }
+  }
+  // No two entries have the same rank.
+  claim every _, entry in @entries { entry.arrival < @arrivals }
+  claim every key, entry in @entries {
+    every other_key, other in @entries { key == other_key or entry.arrival != other.arrival }
+  }
 
 pub fn Account.new(joined: Int) -> Account<K, V> { Account { joined } }
 
@@ -81,3 +89,14 @@ pub fn Account.standing(self) -> Standing? {
 }
 
 pub fn Account.into_entries(take self) -> Map<K, Entry<V>> { take @entries }
+
+// Whether a candidate stands for an entry that's there, and that isn't pinned.
+spec fn describes<K: Key + Owned, V: Owned>(
+  entries: Map<K, Entry<V>>,
+  candidate: Candidate<K>,
+) -> Bool {
+  entries.get(candidate.key) is some(entry)
+    and not entry.is_pinned
+    and entry.weight == candidate.weight
+    and rank_of(entry) == candidate.rank
+}

@@ -24,8 +24,8 @@ pub Refusal is Shown {
   }
 }
 
-pub data Request<Owner: Owned, K: Owned> { owner: Owner, key: K, weight: Weight }
-pub data Victim<Owner: Owned, K: Owned> { owner: Owner, candidate: Candidate<K> }
+pub data Request<Owner: Owned, K: Key + Owned> { owner: Owner, key: K, weight: Weight }
+pub data Victim<Owner: Owned, K: Key + Owned> { owner: Owner, candidate: Candidate<K> }
 
 // Returns entries that weigh at least `shortfall` together, in the order that they were chosen.
 pub fn plan<Owner: Key + Copy + Owned, K: Key + Copy + Owned, V: Owned>(
@@ -104,7 +104,7 @@ fn next_own<K: Key + Copy + Owned, V: Owned>(
 // What a plan has taken from one owner so far, and how far along that owner's queue it has got.
 data Loss { weight: Int = 0, last: Rank? = none }
 
-type Draft<Owner: Key + Copy + Owned, K: Owned> {
+type Draft<Owner: Key + Copy + Owned, K: Key + Owned> {
   victims: List<Victim<Owner, K>> = [],
   losses: Map<Owner, Loss> = Map(),
   freed: Int = 0,

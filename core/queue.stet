@@ -12,13 +12,14 @@ pub Rank is Ordered
 
 pub type Weight = Size where it > 0
 
-pub data Candidate<K: Owned> { key: K, rank: Rank, weight: Weight }
+pub data Candidate<K: Key + Owned> { key: K, rank: Rank, weight: Weight }
 
-pub type Queue<K: Owned> { root: Tree<K> = none }
+pub type Queue<K: Key + Owned> { root: Tree<K> = none }
+  claim is_ordered(@root)
 
-type Tree<K: Owned> = Box<Node<K>>?
+type Tree<K: Key + Owned> = Box<Node<K>>?
 
-type Node<K: Owned> {
+type Node<K: Key + Owned> {
   candidate: Candidate<K>,
   left: Tree<K> = none,
   right: Tree<K> = none,
@@ -26,20 +27,44 @@ type Node<K: Owned> {
   lightest: Weight,  // The least weight in this node and those below it.
 }
 
-pub fn Queue.new() -> Queue<K> { Queue {} }
+pub fn Queue.new() -> Queue<K> {
+  claim every other: Candidate<K> { not result.has(other) }
+
+  Queue {}
+}
 
 // Adds a candidate whose rank isn't in use.
-pub fn Queue.add(edit self, take candidate: Candidate<K>) { add_to(edit @root, candidate) }
+pub fn Queue.add(edit self, take candidate: Candidate<K>) {
+  proved require every other: Candidate<K> {
+    if @has(other) { other.rank != candidate.rank }
+  }
+
+  claim every other: Candidate<K> {
+    @has(other) == ((old self).has(other) or other == old candidate)
+  }
+
+  add_to(edit @root, candidate)
+}
 
 // Removes the candidate with this rank, if there is one.
-pub fn Queue.remove(edit self, rank: Rank) { remove_from(edit @root, rank) }
+pub fn Queue.remove(edit self, rank: Rank) {
+  claim every other: Candidate<K> {
+    @has(other) == ((old self).has(other) and other.rank != rank)
+  }
+
+  remove_from(edit @root, rank)
+}
 
 // Returns the first candidate that comes after a rank, if one is given, and weighs at most `limit`.
 pub fn Queue.first(self, after: Rank?, limit: Int) -> read Candidate<K>? {
+  claim if result is some(found) { @has(found) and qualifies(found, after, limit) }
+
   first_in(@root, after, limit)
 }
 
-fn first_in<K: Owned>(tree: Tree<K>, after: Rank?, limit: Int) -> read Candidate<K>? {
+fn first_in<K: Key + Owned>(tree: Tree<K>, after: Rank?, limit: Int) -> read Candidate<K>? {
+  claim if result is some(found) { holds(tree, found) and qualifies(found, after, limit) }
+
   node = try tree
   if node.lightest > limit { return none }
   if after is some(rank) and node.candidate.rank <= rank {
@@ -51,7 +76,17 @@ fn first_in<K: Owned>(tree: Tree<K>, after: Rank?, limit: Int) -> read Candidate
   first_in(node.right, after, limit)
 }
 
-fn add_to<K: Owned>(edit tree: Tree<K>, take candidate: Candidate<K>) {
+fn add_to<K: Key + Owned>(edit tree: Tree<K>, take candidate: Candidate<K>) {
+  proved require is_ordered(tree)
+  proved require every other: Candidate<K> {
+    if holds(tree, other) { other.rank != candidate.rank }
+  }
+
+  claim is_ordered(tree)
+  claim every other: Candidate<K> {
+    holds(tree, other) == (holds(old tree, other) or other == old candidate)
+  }
+
   edit node = tree else {
     tree = Box.of(Node { lightest: candidate.weight, candidate })
     return
@@ -66,7 +101,13 @@ fn add_to<K: Owned>(edit tree: Tree<K>, take candidate: Candidate<K>) {
   rebalance(edit node)
 }
 
-fn remove_from<K: Owned>(edit tree: Tree<K>, rank: Rank) {
+fn remove_from<K: Key + Owned>(edit tree: Tree<K>, rank: Rank) {
+  proved require is_ordered(tree)
+  claim is_ordered(tree)
+  claim every other: Candidate<K> {
+    holds(tree, other) == (holds(old tree, other) and other.rank != rank)
+  }
+
   edit node = tree else return
   if rank < node.candidate.rank {
     remove_from(edit node.left, rank)
@@ -82,7 +123,18 @@ fn remove_from<K: Owned>(edit tree: Tree<K>, rank: Rank) {
   rebalance(edit node)
 }
 
-fn pop_first<K: Owned>(edit tree: Tree<K>) -> Candidate<K>? {
+fn pop_first<K: Key + Owned>(edit tree: Tree<K>) -> Candidate<K>? {
+  proved require is_ordered(tree)
+  claim is_ordered(tree)
+  claim if result is some(first) {
+    every other: Candidate<K> {
+      holds(old tree, other) == (holds(tree, other) or other == first)
+        and if holds(tree, other) { first.rank < other.rank }
+    }
+  } else {
+    tree is none and (old tree) is none
+  }
+
   edit node = try tree
   if pop_first(edit node.left) is some(first) {
     rebalance(edit node)
@@ -95,7 +147,9 @@ fn pop_first<K: Owned>(edit tree: Tree<K>) -> Candidate<K>? {
 }
 
 // Mends a node after one of its sides has changed, and perhaps grown or shrunk by a level.
-fn rebalance<K: Owned>(edit node: Box<Node<K>>) {
+fn rebalance<K: Key + Owned>(edit node: Box<Node<K>>) {
+  claim is_rearranged(some(old node), some(node))
+
   lean = height_of(node.left) - height_of(node.right)
   if lean > 1 and edit node.left is some(left) {
     if height_of(left.right) > height_of(left.left) { rotate_left(edit left) }
@@ -108,7 +162,9 @@ fn rebalance<K: Owned>(edit node: Box<Node<K>>) {
   }
 }
 
-fn rotate_left<K: Owned>(edit node: Box<Node<K>>) {
+fn rotate_left<K: Key + Owned>(edit node: Box<Node<K>>) {
+  claim is_rearranged(some(old node), some(node))
+
   var other = node.right.take() else panic("only a right child can be rotated to the left")
   node.right = other.left.take()
   summarize(edit node)
@@ -117,7 +173,9 @@ fn rotate_left<K: Owned>(edit node: Box<Node<K>>) {
   summarize(edit node)
 }
 
-fn rotate_right<K: Owned>(edit node: Box<Node<K>>) {
+fn rotate_right<K: Key + Owned>(edit node: Box<Node<K>>) {
+  claim is_rearranged(some(old node), some(node))
+
   var other = node.left.take() else panic("only a left child can be rotated to the right")
   node.left = other.right.take()
   summarize(edit node)
@@ -126,11 +184,42 @@ fn rotate_right<K: Owned>(edit node: Box<Node<K>>) {
   summarize(edit node)
 }
 
-fn summarize<K: Owned>(edit node: Box<Node<K>>) {
+fn summarize<K: Key + Owned>(edit node: Box<Node<K>>) {
   node.height = 1 + max(height_of(node.left), height_of(node.right))
   node.lightest = node.candidate.weight
   if node.left is some(left) { node.lightest = min(node.lightest, left.lightest) }
   if node.right is some(right) { node.lightest = min(node.lightest, right.lightest) }
 }
 
-fn height_of<K: Owned>(tree: Tree<K>) -> Int { tree?.height else 0 }
+fn height_of<K: Key + Owned>(tree: Tree<K>) -> Int { tree?.height else 0 }
+
+// The claims above are written in terms of these definitions.
+
+pub spec fn Queue.has(self, candidate: Candidate<K>) -> Bool { holds(@root, candidate) }
+
+pub spec fn qualifies<K: Key + Owned>(candidate: Candidate<K>, after: Rank?, limit: Int) -> Bool {
+  candidate.weight <= limit and if after is some(rank) { rank < candidate.rank }
+}
+
+spec fn holds<K: Key + Owned>(tree: Tree<K>, candidate: Candidate<K>) -> Bool {
+  node = tree else return false
+  node.candidate == candidate or holds(node.left, candidate) or holds(node.right, candidate)
+}
+
+spec fn is_ordered<K: Key + Owned>(tree: Tree<K>) -> Bool {
+  node = tree else return true
+  is_ordered(node.left)
+    and is_ordered(node.right)
+    and (every other: Candidate<K> {
+      if holds(node.left, other) { other.rank < node.candidate.rank }
+    })
+    and (every other: Candidate<K> {
+      if holds(node.right, other) { node.candidate.rank < other.rank }
+    })
+}
+
+// Whether two trees have the same candidates, and the second is in order if the first was.
+spec fn is_rearranged<K: Key + Owned>(was: Tree<K>, now: Tree<K>) -> Bool {
+  (if is_ordered(was) { is_ordered(now) })
+    and every other: Candidate<K> { holds(now, other) == holds(was, other) }
+}
