@@ -68,8 +68,7 @@ pub fn FairMap.set_owner(edit self, owner: Owner, share: Size, guarantee: Size =
 
   edit account = @accounts[owner]
   was = account.standing()
-  account.share = share
-  account.guarantee = guarantee
+  account.set_terms(share, guarantee)
   @standings.update(owner, was, account.standing())
   @guaranteed = guaranteed
 }

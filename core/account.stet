@@ -17,14 +17,15 @@ fn rank_of<V: Owned>(entry: Entry<V>) -> Rank {
 }
 
 pub type Account<K: Key + Copy + Owned, V: Owned> {
-  pub share: Size = 0,
-  pub guarantee: Size = 0,
+  pub readonly share: Size = 0,
+  pub readonly guarantee: Size = 0,
   pub readonly joined: Int,  // How many owners were added to the map before this one.
   pub readonly used: Size = 0,
   pub readonly entries: Map<K, Entry<V>> = Map(),
   pub readonly queue: Queue<K> = Queue.new(),  // The entries that aren't pinned.
   arrivals: Int = 0,
 }
+  claim @guarantee <= @share
   claim @used == @entries.entry_list().sum(pair => pair.value.weight)
   claim every candidate: Candidate<K> {
     if @queue.has(candidate) { describes(@entries, candidate) }
@@ -36,6 +37,12 @@ pub type Account<K: Key + Copy + Owned, V: Owned> {
   }
 
 pub fn Account.new(joined: Int) -> Account<K, V> { Account { joined } }
+
+pub fn Account.set_terms(edit self, share: Size, guarantee: Size) {
+  proved require guarantee <= share
+
+  (@share, @guarantee) = (share, guarantee)
+}
 
 // Adds an entry under a key that isn't in use.
 pub fn Account.add(
@@ -91,7 +98,7 @@ pub fn Account.standing(self) -> Standing? {
 pub fn Account.into_entries(take self) -> Map<K, Entry<V>> { take @entries }
 
 // Whether a candidate stands for an entry that's there, and that isn't pinned.
-spec fn describes<K: Key + Owned, V: Owned>(
+pub spec fn describes<K: Key + Owned, V: Owned>(
   entries: Map<K, Entry<V>>,
   candidate: Candidate<K>,
 ) -> Bool {

@@ -1,8 +1,8 @@
 // Chooses the entries that have to go for an insertion to fit. It changes nothing, so an insertion
 // that turns out not to fit has nothing to undo.
 
-import ./account { Account }
-import ./queue { Candidate, Rank, Weight }
+import ./account { Account, describes }
+import ./queue { Candidate, Rank, Weight, qualifies }
 import ./standings { Standing, Standings }
 
 pub type Refusal =
@@ -34,11 +34,19 @@ pub fn plan<Owner: Key + Copy + Owned, K: Key + Copy + Owned, V: Owned>(
   request: Request<Owner, K>,
   shortfall: Int,
 ) -> List<Victim<Owner, K>> fails Refusal {
+  proved require accounts.has(request.owner)
+  claim if succeeds {
+    weight_of(result) >= shortfall and is_allowed(accounts, request, result)
+  }
+
   inserter = accounts[request.owner]
   wanted = inserter.used - inserter.weight_of(request.key) + request.weight
   var draft = Draft<Owner, K> {}, rivals = standings.rivals_of(request.owner)
   var rival = rivals.pop()
   while draft.freed < shortfall {
+    invariant is_allowed(accounts, request, draft.victims)
+    invariant rival != request.owner and rivals.inserter == request.owner
+
     own_loss = draft.loss_of(request.owner)
     own = next_own(inserter, own_loss, request.key)
     if rival is some(owner) {
@@ -86,6 +94,11 @@ fn next_spare<K: Key + Copy + Owned, V: Owned>(
   account: Account<K, V>,
   loss: Loss,
 ) -> Candidate<K>? {
+  claim if result is some(found) {
+    describes(account.entries, found)
+      and qualifies(found, loss.last, account.used - loss.weight - account.guarantee)
+  }
+
   account.queue.first(loss.last, account.used - loss.weight - account.guarantee)
 }
 
@@ -96,6 +109,12 @@ fn next_own<K: Key + Copy + Owned, V: Owned>(
   loss: Loss,
   replaced: K,
 ) -> Candidate<K>? {
+  claim if result is some(found) {
+    describes(account.entries, found)
+      and qualifies(found, loss.last, account.used)
+      and found.key != replaced
+  }
+
   candidate = try account.queue.first(loss.last, account.used)
   if candidate.key != replaced { return candidate }
   account.queue.first(candidate.rank, account.used)
@@ -109,12 +128,76 @@ type Draft<Owner: Key + Copy + Owned, K: Key + Owned> {
   losses: Map<Owner, Loss> = Map(),
   freed: Int = 0,
 }
+  claim @freed == weight_of(@victims)
+  claim every owner: Owner {
+    loss_in(@losses, owner).weight == taken_from(@victims, owner)
+  }
+  claim every victim in @victims {
+    loss_in(@losses, victim.owner).last is some(last) and victim.candidate.rank <= last
+  }
 
-fn Draft.loss_of(self, owner: Owner) -> Loss { @losses.get(owner) else Loss {} }
+fn Draft.loss_of(self, owner: Owner) -> Loss { loss_in(@losses, owner) }
+
+fn loss_in<Owner: Key + Owned>(losses: Map<Owner, Loss>, owner: Owner) -> Loss {
+  losses.get(owner) else Loss {}
+}
 
 fn Draft.add(edit self, take victim: Victim<Owner, K>) {
+  proved require if @loss_of(victim.owner).last is some(last) { last < victim.candidate.rank }
+
   weight = @loss_of(victim.owner).weight + victim.candidate.weight
   @losses[victim.owner] = Loss { weight, last: victim.candidate.rank }
   @freed += victim.candidate.weight
   @victims.push(victim)
+}
+
+// The claims above are written in terms of these definitions.
+
+pub spec fn weight_of<Owner: Key + Owned, K: Key + Owned>(victims: [Victim<Owner, K>]) -> Int {
+  victims.sum(victim => victim.candidate.weight)
+}
+
+pub spec fn taken_from<Owner: Key + Owned, K: Key + Owned>(
+  victims: [Victim<Owner, K>],
+  owner: Owner,
+) -> Int {
+  victims.sum(victim => if victim.owner == owner { victim.candidate.weight } else { 0 })
+}
+
+// Whether each victim is an entry that isn't pinned, and none is listed twice.
+pub spec fn are_evictable<Owner: Key + Copy + Owned, K: Key + Copy + Owned, V: Owned>(
+  accounts: Map<Owner, Account<K, V>>,
+  victims: [Victim<Owner, K>],
+) -> Bool {
+  (every victim in victims {
+    accounts.get(victim.owner) is some(account) and describes(account.entries, victim.candidate)
+  })
+    and every j in 0..victims.size {
+      every i in 0..j {
+        victims[i].owner != victims[j].owner or victims[i].candidate.key != victims[j].candidate.key
+      }
+    }
+}
+
+// Whether an insertion may evict these entries.
+pub spec fn is_allowed<Owner: Key + Copy + Owned, K: Key + Copy + Owned, V: Owned>(
+  accounts: Map<Owner, Account<K, V>>,
+  request: Request<Owner, K>,
+  victims: [Victim<Owner, K>],
+) -> Bool {
+  inserter = accounts.get(request.owner) else return false
+  held = inserter.used
+    - inserter.weight_of(request.key)
+    + request.weight
+    - taken_from(victims, request.owner)
+  are_evictable(accounts, victims)
+    and (every victim in victims {
+      victim.owner != request.owner or victim.candidate.key != request.key
+    })
+    and every owner, account in accounts {
+      if owner != request.owner and taken_from(victims, owner) != 0 {
+        account.used - taken_from(victims, owner) >= account.guarantee
+          and (held <= inserter.share or account.used > account.share)
+      }
+    }
 }

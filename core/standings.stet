@@ -22,10 +22,11 @@ pub fn Standings.update(edit self, owner: Owner, was: Standing?, now: Standing?)
 // The standings as a plan would leave them, without the owner that the plan is for. It only copies
 // the owners that the plan gets to, so a plan's cost doesn't grow with the number of owners.
 pub type Rivals<Owner: Key + Copy + Owned> {
-  inserter: Owner,
+  pub readonly inserter: Owner,
   listed: sorted.Iter<Standing, Owner>,
   reached: Heap<Rival<Owner>>,
 }
+  claim every rival in @reached.items() { rival.owner != @inserter }
 
 type Rival<Owner: Owned> { standing: Standing, owner: Owner }
 
@@ -37,6 +38,8 @@ pub fn Standings.rivals_of(self, inserter: Owner) -> Rivals<Owner> {
 
 // Takes out the owner that's furthest over its share.
 pub fn Rivals.pop(edit self) -> Owner? {
+  claim result != @inserter and @inserter == old @inserter
+
   // One more is read for each that's taken out, so the heap has one that's ahead of all the unread.
   while @listed.next() is some(entry) {
     if entry.value != @inserter {
@@ -50,6 +53,8 @@ pub fn Rivals.pop(edit self) -> Owner? {
 
 // Puts an owner back, once the plan has taken an entry from it.
 pub fn Rivals.push(edit self, owner: Owner, standing: Standing) {
+  proved require owner != @inserter
+
   @reached.push(Rival { standing, owner }, is_ahead)
 }
 
