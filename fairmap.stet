@@ -3,7 +3,7 @@
 pub module
 
 import ./core/account as accounting { Account }
-import ./core/planner { Request, Victim }
+import ./core/planner { Request, Victim, are_evictable, is_allowed, taken_from, weight_of }
 import ./core/standings { Standings }
 import ./core/queue
 
@@ -93,15 +93,68 @@ pub fn FairMap.insert(
   weight: Int,
   importance: Int = 0,
 ) -> Outcome<Owner, K, V> {
+  spec was = old self
+
+  // A refusal changes nothing, and hands the value back.
+  claim if result is :refused(_, returned) {
+    identical(self, was) and identical(returned, old value)
+  }
+
+  // An entry that fits in idle space is stored, and evicts nothing.
+  claim if was.usage(owner) is not none
+      and 0 < weight <= was.budget - was.used + (was.entry(owner, key)?.weight else 0) {
+    result is :stored(evicted, _) and evicted.size == 0
+  }
+
+  // The new entry is in the map, and the one that it replaced is handed back.
+  claim if result is :stored(_, replaced) {
+    identical(replaced, was.entry(owner, key))
+      and @entry(owner, key) is some(entry)
+      and identical(entry.value, old value)
+      and entry.weight == weight
+      and entry.importance == importance
+      and entry.is_pinned == (replaced?.is_pinned else false)
+  }
+
+  // Each entry that's reported as evicted was in the map, wasn't pinned, and is reported once.
+  claim if result is :stored(evicted, _) { were_evicted(evicted, was, self) }
+
+  // Every other entry is as it was, or else is handed back.
+  claim if result is :stored(evicted, _) {
+    every other: Owner {
+      every other_key: K {
+        (other == owner and other_key == key)
+          or identical(@entry(other, other_key), was.entry(other, other_key))
+          or any gone in evicted { gone.owner == other and gone.key == other_key }
+      }
+    }
+  }
+
+  // Nobody else is pushed below their guarantee, or further below it.
+  claim every other: Owner {
+    if other != owner and was.usage(other) is some(before) {
+      @used_by(other) >= min(before.used, before.guarantee)
+    }
+  }
+
+  // If the inserter ends up over its share, no owner that was within its own has lost anything.
+  claim every other: Owner {
+    if other != owner
+        and was.usage(other) is some(before)
+        and before.used <= before.share
+        and was.usage(owner) is some(mine)
+        and @used_by(owner) > mine.share {
+      @used_by(other) == before.used
+    }
+  }
+
+  claim @has_terms_of(was)
+
   victims = @plan(owner, key, weight) catch reason { return :refused(reason, value) }
   evicted = @evict(victims)
   replaced = @remove(owner, key)
 
-  edit account = @accounts[owner]
-  was = account.standing()
-  account.add(key, value, weight, importance, replaced?.is_pinned else false)
-  @standings.update(owner, was, account.standing())
-  @used += weight
+  @add(owner, key, value, weight, importance, replaced?.is_pinned else false)
   :stored(evicted, replaced)
 }
 
@@ -113,6 +166,13 @@ pub fn FairMap.would_evict(self, owner: Owner, key: K, weight: Int) -> List<(Own
 }
 
 fn FairMap.plan(self, owner: Owner, key: K, weight: Int) -> List<Victim<Owner, K>> fails Refusal {
+  claim if succeeds {
+    0 < weight <= @budget
+      and @accounts.get(owner) is some(account)
+      and @used - weight_of(result) - account.weight_of(key) + weight <= @budget
+      and is_allowed(@accounts, Request { owner, key, weight }, result)
+  }
+
   account = @accounts.get(owner) else fail :unknown_owner
 
   // Entries that weighed nothing could fill memory without ever filling the budget.
@@ -125,8 +185,13 @@ fn FairMap.plan(self, owner: Owner, key: K, weight: Int) -> List<Victim<Owner, K
 }
 
 fn FairMap.evict(edit self, victims: [Victim<Owner, K>]) -> List<Evicted<Owner, K, V>> {
+  proved require are_evictable(@accounts, victims)
+  claim @has_evicted(old self, victims, result)
+
   var evicted = List<Evicted<Owner, K, V>>()
-  for victim in victims {
+  for at, victim in victims {
+    invariant @has_evicted(old self, victims[..at], evicted)
+
     entry = @remove(victim.owner, victim.candidate.key) else panic("a victim is in the map")
     evicted.push(Evicted { owner: victim.owner, key: victim.candidate.key, entry })
   }
@@ -134,8 +199,35 @@ fn FairMap.evict(edit self, victims: [Victim<Owner, K>]) -> List<Evicted<Owner, 
   evicted
 }
 
+fn FairMap.add(
+  edit self,
+  owner: Owner,
+  key: K,
+  take value: V,
+  weight: Weight,
+  importance: Int,
+  is_pinned: Bool,
+) {
+  proved require @accounts.has(owner) and @entry(owner, key) is none and @used + weight <= @budget
+  claim @entry(owner, key) is some(entry)
+    and identical(entry.value, old value)
+    and entry.weight == weight
+    and entry.importance == importance
+    and entry.is_pinned == is_pinned
+  claim @differs_only_at(old self, owner, key)
+
+  edit account = @accounts[owner]
+  was = account.standing()
+  account.add(key, value, weight, importance, is_pinned)
+  @standings.update(owner, was, account.standing())
+  @used += weight
+}
+
 // Removes an entry and hands it back, or returns none if there's no such entry.
 pub fn FairMap.remove(edit self, owner: Owner, key: K) -> Entry<V>? {
+  claim identical(result, (old self).entry(owner, key)) and @entry(owner, key) is none
+  claim @differs_only_at(old self, owner, key)
+
   edit account = try @accounts.get(owner)
   was = account.standing()
   entry = try account.remove(key)
@@ -196,3 +288,73 @@ pub fn FairMap.owners(self) -> List<Owner> { @accounts.keys() }
 // Returns a copy of each of an owner's keys, in no particular order, or none if there's no such
 // owner.
 pub fn FairMap.keys(self, owner: Owner) -> List<K>? { (try @accounts.get(owner)).entries.keys() }
+
+// The claims above are written in terms of these definitions.
+
+spec fn FairMap.used_by(self, owner: Owner) -> Int { @usage(owner)?.used else 0 }
+
+// Whether two maps have the same budget, and the same owners on the same terms.
+spec fn FairMap.has_terms_of(self, was: FairMap<Owner, K, V>) -> Bool {
+  @budget == was.budget and every owner: Owner {
+    @usage(owner)?.share == was.usage(owner)?.share
+      and @usage(owner)?.guarantee == was.usage(owner)?.guarantee
+  }
+}
+
+// Whether nothing has changed but one entry, and the totals that include its weight.
+spec fn FairMap.differs_only_at(self, was: FairMap<Owner, K, V>, owner: Owner, key: K) -> Bool {
+  growth = (@entry(owner, key)?.weight else 0) - (was.entry(owner, key)?.weight else 0)
+  @has_terms_of(was)
+    and @used == was.used + growth
+    and (every other: Owner {
+      @used_by(other) == was.used_by(other) + (if other == owner { growth } else { 0 })
+    })
+    and every other: Owner {
+      every other_key: K {
+        (other == owner and other_key == key)
+          or identical(@entry(other, other_key), was.entry(other, other_key))
+      }
+    }
+}
+
+spec fn were_evicted<Owner: Key + Copy + Owned, K: Key + Copy + Owned, V: Owned>(
+  evicted: [Evicted<Owner, K, V>],
+  was: FairMap<Owner, K, V>,
+  now: FairMap<Owner, K, V>,
+) -> Bool {
+  (every gone in evicted {
+    identical(some(gone.entry), was.entry(gone.owner, gone.key))
+      and not gone.entry.is_pinned
+      and now.entry(gone.owner, gone.key) is none
+  })
+    and every j in 0..evicted.size {
+      every i in 0..j {
+        evicted[i].owner != evicted[j].owner or evicted[i].key != evicted[j].key
+      }
+    }
+}
+
+// Whether these victims, and nothing else, have moved from the map to `evicted`.
+spec fn FairMap.has_evicted(
+  self,
+  was: FairMap<Owner, K, V>,
+  victims: [Victim<Owner, K>],
+  evicted: [Evicted<Owner, K, V>],
+) -> Bool {
+  evicted.size == victims.size
+    and (every i, gone in evicted {
+      gone.owner == victims[i].owner and gone.key == victims[i].candidate.key
+    })
+    and were_evicted(evicted, was, self)
+    and @has_terms_of(was)
+    and @used == was.used - weight_of(victims)
+    and (every owner: Owner {
+      @used_by(owner) == was.used_by(owner) - taken_from(victims, owner)
+    })
+    and every owner: Owner {
+      every key: K {
+        identical(@entry(owner, key), was.entry(owner, key))
+          or any gone in evicted { gone.owner == owner and gone.key == key }
+      }
+    }
+}
