@@ -51,12 +51,27 @@ pub type FairMap<Owner: Key + Copy + Owned, K: Key + Copy + Owned, V: Owned> {
   claim @guaranteed <= @budget
   claim @guaranteed == @accounts.entry_list().sum(pair => pair.value.guarantee)
 
-pub fn FairMap.new(budget: Size) -> FairMap<Owner, K, V> { FairMap { budget } }
+pub fn FairMap.new(budget: Size) -> FairMap<Owner, K, V> {
+  claim result.budget == budget and every owner: Owner { result.usage(owner) is none }
+
+  FairMap { budget }
+}
 
 // Adds an owner, or changes its terms. Both numbers are amounts of weight. The shares may add up to
 // more than the budget, but the guarantees may not. This never evicts anything.
 pub fn FairMap.set_owner(edit self, owner: Owner, share: Size, guarantee: Size = 0)
     fails TermsError {
+  claim fails
+    == (guarantee > share
+      or old @guaranteed - ((old self).usage(owner)?.guarantee else 0) + guarantee > @budget)
+  claim if fails { identical(self, old self) }
+  claim if succeeds {
+    @usage(owner) is some(now) and now.share == share and now.guarantee == guarantee
+  }
+
+  claim @leaves_other_owners(old self, owner)
+  claim every key: K { identical(@entry(owner, key), (old self).entry(owner, key)) }
+
   if guarantee > share { fail :guarantee_over_share }
   guaranteed = @guaranteed - (@accounts.get(owner)?.guarantee else 0) + guarantee
   if guaranteed > @budget { fail :guarantees_over_budget }
@@ -75,6 +90,13 @@ pub fn FairMap.set_owner(edit self, owner: Owner, share: Size, guarantee: Size =
 
 // Removes an owner and hands back all of its entries, or returns none if there's no such owner.
 pub fn FairMap.remove_owner(edit self, owner: Owner) -> Map<K, Entry<V>>? {
+  claim (result is none) == ((old self).usage(owner) is none) and @usage(owner) is none
+  claim if result is some(entries) {
+    every key: K { identical(entries.get(key), (old self).entry(owner, key)) }
+  }
+
+  claim @leaves_other_owners(old self, owner)
+
   account = try @accounts.swap_remove(owner)
   @standings.update(owner, account.standing(), none)
   @used -= account.used
@@ -238,6 +260,11 @@ pub fn FairMap.remove(edit self, owner: Owner, key: K) -> Entry<V>? {
 
 // Keeps an entry from being evicted until it's unpinned. Returns false if there's no such entry.
 pub fn FairMap.pin(edit self, owner: Owner, key: K) -> Bool {
+  claim result == (@entry(owner, key) is not none) and @differs_only_in_marks(old self, owner, key)
+  claim if @entry(owner, key) is some(now) {
+    now.is_pinned and now.importance == (old self).entry(owner, key)?.importance
+  }
+
   entry = @entry(owner, key) else return false
   @mark(owner, key, entry.importance, is_pinned: true)
   true
@@ -246,6 +273,11 @@ pub fn FairMap.pin(edit self, owner: Owner, key: K) -> Bool {
 // Lets an entry be evicted again, however many times it was pinned. Returns false if there's no
 // such entry.
 pub fn FairMap.unpin(edit self, owner: Owner, key: K) -> Bool {
+  claim result == (@entry(owner, key) is not none) and @differs_only_in_marks(old self, owner, key)
+  claim if @entry(owner, key) is some(now) {
+    not now.is_pinned and now.importance == (old self).entry(owner, key)?.importance
+  }
+
   entry = @entry(owner, key) else return false
   @mark(owner, key, entry.importance, is_pinned: false)
   true
@@ -253,12 +285,23 @@ pub fn FairMap.unpin(edit self, owner: Owner, key: K) -> Bool {
 
 // Returns false if there's no such entry.
 pub fn FairMap.set_importance(edit self, owner: Owner, key: K, importance: Int) -> Bool {
+  claim result == (@entry(owner, key) is not none) and @differs_only_in_marks(old self, owner, key)
+  claim if @entry(owner, key) is some(now) {
+    now.importance == importance and now.is_pinned == (old self).entry(owner, key)?.is_pinned
+  }
+
   entry = @entry(owner, key) else return false
   @mark(owner, key, importance, entry.is_pinned)
   true
 }
 
 fn FairMap.mark(edit self, owner: Owner, key: K, importance: Int, is_pinned: Bool) {
+  proved require @entry(owner, key) is not none
+  claim @entry(owner, key) is some(now)
+    and now.importance == importance
+    and now.is_pinned == is_pinned
+  claim @differs_only_in_marks(old self, owner, key)
+
   edit account = @accounts[owner]
   was = account.standing()
   account.mark(key, importance, is_pinned)
@@ -315,6 +358,30 @@ spec fn FairMap.differs_only_at(self, was: FairMap<Owner, K, V>, owner: Owner, k
           or identical(@entry(other, other_key), was.entry(other, other_key))
       }
     }
+}
+
+// Whether nothing has changed but one entry's importance or pin.
+spec fn FairMap.differs_only_in_marks(
+  self,
+  was: FairMap<Owner, K, V>,
+  owner: Owner,
+  key: K,
+) -> Bool {
+  @differs_only_at(was, owner, key)
+    and if @entry(owner, key) is some(now) {
+      was.entry(owner, key) is some(before)
+        and identical(now.value, before.value)
+        and now.weight == before.weight
+    } else {
+      was.entry(owner, key) is none
+    }
+}
+
+// Whether the budget, and the terms and entries of every owner but one, are as they were.
+spec fn FairMap.leaves_other_owners(self, was: FairMap<Owner, K, V>, owner: Owner) -> Bool {
+  @budget == was.budget and every other: Owner {
+    other == owner or identical(@accounts.get(other), was.accounts.get(other))
+  }
 }
 
 spec fn were_evicted<Owner: Key + Copy + Owned, K: Key + Copy + Owned, V: Owned>(
