@@ -222,3 +222,18 @@ test "a preview says what would be evicted, or why the entry would be refused" {
   expect cache.would_evict("bob", "b1", 3) fails :protected
   expect "{Refusal.protected}" == "pins and guarantees protect the space that the entry needs"
 }
+
+unique type Connection { id: Int }
+
+test "values that can't be copied are stored, evicted and handed back" {
+  var pool = FairMap<Int, Int, Connection>.new(1)
+  pool.set_owner(0, share: 1)
+  _ = pool.insert(0, 1, Connection { id: 1 }, 1)
+  expect pool.pin(0, 1) and pool.set_importance(0, 1, 5)
+  :refused(_, second) = pool.insert(0, 2, Connection { id: 2 }, 1) else panic("it's pinned")
+  expect pool.unpin(0, 1)
+  :stored(evicted, _) = pool.insert(0, 2, second, 1) else panic("there's room")
+  var connections = List<Connection>()
+  for gone in take evicted { connections.push(take gone.entry.value) }
+  expect connections.map(each => each.id) == [1] and pool.remove(0, 2)?.value.id == 2
+}

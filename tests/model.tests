@@ -121,9 +121,12 @@ fn expect_same(map: Subject, model: Model) {
   for terms in model.terms {
     used = held_by(model.rows, terms.owner)
     expect map.usage(terms.owner) == Usage { share: terms.share, guarantee: terms.guarantee, used }
+    keys = model.rows.filter(row => row.owner == terms.owner).map(row => row.key)
+    expect map.keys(terms.owner).map(found => found.sorted()) == keys.sorted()
   }
 
   for row in model.rows {
+    expect map.get(row.owner, row.key) == row.value
     expect map.entry(row.owner, row.key) is some(entry) and as_row(row.owner, row.key, entry) == row
   }
 }
