@@ -9,6 +9,10 @@
   It's passed over for the next one that may go. Otherwise one heavy entry would shield all the rest.
 - **Should a new entry be refused if it's less important than those it would evict?** It isn't.
   Importance only orders the entries that one owner already has.
+- **Does "can't be fitted" mean by any choice of evictions?** Here it means by evicting in the spec's
+  order. Finding the entries that best fit above a guarantee is the subset-sum problem.
+- **Are keys shared between owners?** No. If they were, one owner could replace another's entry, and
+  so push it below its guarantee.
 - **Should pins be limited?** The spec gives no limit, so there's none. An owner that pins borrowed
   space keeps it, even from an owner that's below its guarantee.
 
