@@ -99,4 +99,4 @@ return.
 - `would_evict`, `get`, `owners` and `keys`.
 - That no call panics or runs forever. Indexes and sums that aren't proved safe are checked at run time.
 
-tests/model.tests compares all of those with a plain list, over random runs.
+tests/model.tests makes random calls, and compares each answer with that of a plain list.
