@@ -36,13 +36,13 @@ fn Model.insert(edit self, new: Row) -> List<Row> fails Refusal {
 fn next_victim(rows: [Row], owners: [Terms], mine: Terms, wanted: Int) -> Row fails Refusal {
   // Each owner offers one row. The lowest key goes first, and of equal keys, the earliest offer.
   var offers = List<((Bool, Int, Bool), Row)>(), is_any_withheld = false
+  rows_by_owner = rows.group_by(row => row.owner)
   for terms in owners {
+    owned = rows_by_owner.get(terms.owner) else continue
     is_mine = terms.owner == mine.owner
-    held = if is_mine { wanted } else { held_by(rows, terms.owner) }
-    free_to_go = rows.filter(row => {
-      row.owner == terms.owner
-        and not row.is_pinned
-        and (is_mine or held - row.weight >= terms.guarantee)
+    held = if is_mine { wanted } else { held_by(owned, terms.owner) }
+    free_to_go = owned.filter(row => {
+      not row.is_pinned and (is_mine or held - row.weight >= terms.guarantee)
     })
 
     row = free_to_go.min_by(each => each.importance) else continue
@@ -75,117 +75,233 @@ fn Model.set_owner(edit self, new: Terms) -> Bool {
   true
 }
 
-type Subject = FairMap<Int, Int, Int>
+// The model knows each owner, key and value as a number, whatever its type is in the map.
+trait Numbered: Owned {
+  numbered(number: Int) -> Self
+  number(self) -> Int
+}
 
-fn as_row(owner: Int, key: Int, entry: fairmap.Entry<Int>) -> Row {
+Int is Numbered {
+  fn numbered(number: Int) -> Int { number }
+  fn number(self) -> Int { self }
+}
+
+Text is Numbered {
+  fn numbered(number: Int) -> Text {
+    if number == 0 { "" } else { "№{number}" }
+  }
+
+  fn number(self) -> Int {
+    if self == "" { return 0 }
+    @trim_prefix("№").to_int() else panic("the test didn't make this text")
+  }
+}
+
+data Page { book: Text, leaf: Int }
+
+Page is Numbered {
+  fn numbered(number: Int) -> Page { Page { book: Text.numbered(number / 3), leaf: number % 3 } }
+  fn number(self) -> Int { @book.number() * 3 + @leaf }
+}
+
+unique type Ticket { code: Text }
+
+Ticket is Numbered {
+  fn numbered(number: Int) -> Ticket { Ticket { code: Text.numbered(number) } }
+  fn number(self) -> Int { @code.number() }
+}
+
+fn as_row<V: Numbered>(owner: Int, key: Int, entry: fairmap.Entry<V>) -> Row {
   Row {
     owner,
     key,
-    value: entry.value,
+    value: entry.value.number(),
     weight: entry.weight,
     importance: entry.importance,
     is_pinned: entry.is_pinned,
   }
 }
 
-fn insert_in_both(edit map: Subject, edit model: Model, new: Row) {
-  earlier = model.row(new.owner, new.key).map(row => row.value)
-  expected = model.insert(new) catch reason {
-    expect map.would_evict(new.owner, new.key, new.weight) fails previewed and previewed == reason
-    expect map.insert(new.owner, new.key, new.value, new.weight, new.importance)
-        is :refused(given, value)
-      and given == reason
-      and value == new.value
+// A map and its model. Each method makes a call on both, and compares their answers.
+type Pair<Owner: Numbered + Key + Copy, K: Numbered + Key + Copy, V: Numbered> {
+  map: FairMap<Owner, K, V>,
+  model: Model,
+  evictions: Int = 0,
+}
+
+fn Pair.new(budget: Size) -> Pair<Owner, K, V> {
+  Pair { map: FairMap.new(budget), model: Model { budget } }
+}
+
+fn Pair.insert(edit self, new: Row) {
+  (owner, key) = (Owner.numbered(new.owner), K.numbered(new.key))
+  earlier = copy @model.row(new.owner, new.key)
+  expected = @model.insert(new) catch reason {
+    expect @map.would_evict(owner, key, new.weight) fails previewed and previewed == reason
+    outcome = @map.insert(owner, key, V.numbered(new.value), new.weight, new.importance)
+    expect outcome is :refused(given, value) and given == reason and value.number() == new.value
     return
   }
 
-  expect map.would_evict(new.owner, new.key, new.weight)
+  preview = @map.would_evict(owner, key, new.weight)
+  expect preview.map(each => (each.0.number(), each.1.number()))
     == expected.map(row => (row.owner, row.key))
-  :stored(evicted, replaced) = map.insert(new.owner, new.key, new.value, new.weight, new.importance)
-    else panic("the model stored an entry that the map refused")
-  expect evicted.map(gone => as_row(gone.owner, gone.key, gone.entry)) == expected
-  expect replaced?.value == earlier
+  outcome = @map.insert(owner, key, V.numbered(new.value), new.weight, new.importance)
+  :stored(evicted, replaced) = outcome else panic("the model stored an entry that the map refused")
+  expect evicted.map(gone => as_row(gone.owner.number(), gone.key.number(), gone.entry)) == expected
+  expect replaced.map(entry => as_row(new.owner, new.key, entry)) == earlier
+  @evictions += evicted.size
 }
 
-fn set_owner_in_both(edit map: Subject, edit model: Model, terms: Terms) {
-  if model.set_owner(terms) {
-    map.set_owner(terms.owner, terms.share, terms.guarantee)
+fn Pair.set_owner(edit self, terms: Terms) {
+  owner = Owner.numbered(terms.owner)
+  if @model.set_owner(terms) {
+    @map.set_owner(owner, terms.share, terms.guarantee)
   } else {
-    expect map.set_owner(terms.owner, terms.share, terms.guarantee) fails _
+    expect @map.set_owner(owner, terms.share, terms.guarantee) fails _
   }
 }
 
-fn expect_same(map: Subject, model: Model) {
-  expect map.used == model.rows.sum(row => row.weight)
-  expect map.owners().sorted() == model.terms.map(terms => terms.owner).sorted()
-  for terms in model.terms {
-    used = held_by(model.rows, terms.owner)
-    expect map.usage(terms.owner) == Usage { share: terms.share, guarantee: terms.guarantee, used }
-    keys = model.rows.filter(row => row.owner == terms.owner).map(row => row.key)
-    expect map.keys(terms.owner).map(found => found.sorted()) == keys.sorted()
+fn Pair.remove_owner(edit self, owner: Int) {
+  rows = @model.rows.filter(row => row.owner == owner)
+  entries = @map.remove_owner(Owner.numbered(owner)) else Map()
+  expect entries.size == rows.size
+  expect entries.all((key, entry) => rows.has(as_row(owner, key.number(), entry)))
+  @model.terms.retain(terms => terms.owner != owner)
+  @model.rows.retain(row => row.owner != owner)
+}
+
+fn Pair.expect_same(self) {
+  expect @map.used == @model.rows.sum(row => row.weight)
+  expect @map.guaranteed == @model.terms.sum(terms => terms.guarantee)
+  expect @map.owners().map(owner => owner.number()).sorted()
+    == @model.terms.map(terms => terms.owner).sorted()
+  for terms in @model.terms {
+    (owner, used) = (Owner.numbered(terms.owner), held_by(@model.rows, terms.owner))
+    expect @map.usage(owner) == Usage { share: terms.share, guarantee: terms.guarantee, used }
+    keys = @model.rows.filter(row => row.owner == terms.owner).map(row => row.key)
+    expect @map.keys(owner).map(found => found.map(key => key.number()).sorted()) == keys.sorted()
   }
 
-  for row in model.rows {
-    expect map.get(row.owner, row.key) == row.value
-    expect map.entry(row.owner, row.key) is some(entry) and as_row(row.owner, row.key, entry) == row
+  for row in @model.rows {
+    (owner, key) = (Owner.numbered(row.owner), K.numbered(row.key))
+    expect @map.get(owner, key) is some(value) and value.number() == row.value
+    expect @map.entry(owner, key) is some(entry) and as_row(row.owner, row.key, entry) == row
   }
 }
 
-fn random_terms(edit rng: random.Rng, owner: Int, budget: Int) -> Terms {
-  share = rng.below(budget / 2 + 2)
+// The ranges that a run draws its calls from. `keys` is for each owner.
+data Scale { owners: Int, keys: Int, largest_share: Int, heaviest: Int, importances: List<Int> }
+
+fn random_terms(edit rng: random.Rng, owner: Int, scale: Scale) -> Terms {
+  share = rng.below(scale.largest_share + 1)
   Terms { owner, share, guarantee: rng.below(share + 2) }
 }
 
-// The steps are drawn here, and not generated as a list, so that the map is full for most of a run.
-test "it does what the model does" (seed: u32) {
+fn Pair.add_owners(edit self, edit rng: random.Rng, scale: Scale) {
+  for owner in 0..scale.owners { @set_owner(random_terms(edit rng, owner, scale)) }
+}
+
+// The calls are drawn here, and not generated as a list, so that the map is full for most of a run.
+fn Pair.make_random_call(edit self, edit rng: random.Rng, scale: Scale, value: Int) {
+  (owner, key) = (rng.below(scale.owners), rng.below(scale.keys))
+  (map_owner, map_key) = (Owner.numbered(owner), K.numbered(key))
+  importance = scale.importances[rng.below(scale.importances.size)]
+  is_there = @model.row(owner, key) is not none
+  match rng.below(40) {
+    // An owner with many keys is removed less often, so that it has time to use them.
+    0 => if key < 8 { @remove_owner(owner) }
+    1..=4 => @set_owner(random_terms(edit rng, owner, scale))
+    5..=6 => {
+      expect @map.remove(map_owner, map_key).map(entry => as_row(owner, key, entry))
+        == @model.row(owner, key)
+      @model.rows.retain(row => (row.owner, row.key) != (owner, key))
+    }
+    7..=10 => {
+      expect @map.pin(map_owner, map_key) == is_there
+      if edit @model.row(owner, key) is some(row) { row.is_pinned = true }
+    }
+    11..=13 => {
+      expect @map.unpin(map_owner, map_key) == is_there
+      if edit @model.row(owner, key) is some(row) { row.is_pinned = false }
+    }
+    14..=15 => {
+      expect @map.set_importance(map_owner, map_key, importance) == is_there
+      if edit @model.row(owner, key) is some(row) { row.importance = importance }
+    }
+    16 => {
+      if edit @map.get(map_owner, map_key) is some(stored) { stored = V.numbered(value) }
+      if edit @model.row(owner, key) is some(row) { row.value = value }
+    }
+    else => {
+      weight = rng.below(scale.heaviest + 1)
+      @insert(Row { owner, key, value, weight, importance, is_pinned: false })
+    }
+  }
+}
+
+// In a small map, ties and exact fits are common.
+fn compare_small<Owner: Numbered + Key + Copy, K: Numbered + Key + Copy, V: Numbered>(seed: u32) {
   var rng = random.new(seed)
   (budget, owners, heaviest) = (rng.below(40), 1 + rng.below(6), 1 + rng.below(12))
-  var map = Subject.new(budget), model = Model { budget }
-  for owner in 0..owners {
-    set_owner_in_both(edit map, edit model, random_terms(edit rng, owner, budget))
+  scale = Scale {
+    owners,
+    keys: 8,
+    largest_share: budget / 2 + 1,
+    heaviest,
+    importances: [-1, 0, 1],
   }
 
+  var pair = Pair<Owner, K, V>.new(budget)
+  pair.add_owners(edit rng, scale)
   for value in 0..120 {
-    (owner, key, importance) = (rng.below(owners), rng.below(8), rng.below(3) - 1)
-    is_there = model.row(owner, key) is not none
-    match rng.below(40) {
-      0 => {
-        rows = model.rows.filter(row => row.owner == owner)
-        entries = map.remove_owner(owner) else Map()
-        expect entries.size == rows.size
-        expect entries.all((each, entry) => rows.has(as_row(owner, each, entry)))
-        model.terms.retain(terms => terms.owner != owner)
-        model.rows.retain(row => row.owner != owner)
-      }
-      1..=4 => set_owner_in_both(edit map, edit model, random_terms(edit rng, owner, budget))
-      5..=6 => {
-        expect map.remove(owner, key).map(entry => as_row(owner, key, entry))
-          == model.row(owner, key)
-        model.rows.retain(row => (row.owner, row.key) != (owner, key))
-      }
-      7..=10 => {
-        expect map.pin(owner, key) == is_there
-        if edit model.row(owner, key) is some(row) { row.is_pinned = true }
-      }
-      11..=13 => {
-        expect map.unpin(owner, key) == is_there
-        if edit model.row(owner, key) is some(row) { row.is_pinned = false }
-      }
-      14..=15 => {
-        expect map.set_importance(owner, key, importance) == is_there
-        if edit model.row(owner, key) is some(row) { row.importance = importance }
-      }
-      16 => {
-        if edit map.get(owner, key) is some(stored) { stored = value }
-        if edit model.row(owner, key) is some(row) { row.value = value }
-      }
-      else => {
-        weight = rng.below(heaviest + 1)
-        new = Row { owner, key, value, weight, importance, is_pinned: false }
-        insert_in_both(edit map, edit model, new)
-      }
-    }
-
-    expect_same(map, model)
+    pair.make_random_call(edit rng, scale, value)
+    pair.expect_same()
   }
+}
+
+test "it does what the model does" (seed: u32) { compare_small<Int, Int, Int>(seed) }
+
+test "it does so with text owners, record keys and values that can't be copied" (seed: u32) {
+  compare_small<Text, Page, Ticket>(seed)
+}
+
+// Compares every answer, but the whole contents only now and then, since that's slow. It goes on
+// until enough has been evicted, so no run can pass without filling the map.
+fn compare_large(seed: u32, budget: Size, scale: Scale, evictions: Int) {
+  var rng = random.new(seed), pair = Pair<Text, Page, Ticket>.new(budget), calls = 0
+  pair.add_owners(edit rng, scale)
+  while pair.evictions < evictions {
+    pair.make_random_call(edit rng, scale, calls)
+    calls += 1
+    if calls % 500 == 0 { pair.expect_same() }
+  }
+
+  pair.expect_same()
+}
+
+test "it does so with the largest budget, and extreme weights and importances" (seed: u32) {
+  budget = Size.largest()
+  scale = Scale {
+    owners: 12,
+    keys: 8,
+    largest_share: budget / each(2, 12),
+    heaviest: budget / each(1, 10),
+    importances: [Int.min_value(), -1, 0, Int.max_value()],
+  }
+
+  compare_large(seed, budget, scale, evictions: 30)
+}
+
+test "it does so when each owner has hundreds of entries" (seed: u32) {
+  importances = List.filled_by(50, n => n)
+  scale = Scale { owners: 3, keys: 1000, largest_share: 3000, heaviest: 20, importances }
+  compare_large(seed, budget: 6000, scale, evictions: 200)
+}
+
+// The ranking of owners is kept in blocks of up to 512, so this needs more than one.
+test "it does so with 3,000 owners" {
+  set_time_limit(120s)
+  scale = Scale { owners: 3000, keys: 3, largest_share: 4, heaviest: 5, importances: [0, 1] }
+  compare_large(seed: 1, budget: 12_000, scale, evictions: 400)
 }
