@@ -27,9 +27,7 @@ pub type Account<K: Key + Copy + Owned, V: Owned> {
 }
   claim @guarantee <= @share
   claim @used == @entries.entry_list().sum(pair => pair.value.weight)
-  claim every candidate: Candidate<K> {
-    if @queue.has(candidate) { describes(@entries, candidate) }
-  }
+  claim every candidate: Candidate<K> { @queue.has(candidate) == describes(@entries, candidate) }
   // No two entries have the same rank.
   claim every _, entry in @entries { entry.arrival < @arrivals }
   claim every key, entry in @entries {

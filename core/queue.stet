@@ -15,7 +15,7 @@ pub type Weight = Size where it > 0
 pub data Candidate<K: Key + Owned> { key: K, rank: Rank, weight: Weight }
 
 pub type Queue<K: Key + Owned> { root: Tree<K> = none }
-  claim is_ordered(@root)
+  claim is_ordered(@root) and is_summarized(@root)
 
 type Tree<K: Key + Owned> = Box<Node<K>>?
 
@@ -58,14 +58,26 @@ pub fn Queue.remove(edit self, rank: Rank) {
 // Returns the first candidate that comes after a rank, if one is given, and weighs at most `limit`.
 pub fn Queue.first(self, after: Rank?, limit: Int) -> read Candidate<K>? {
   claim if result is some(found) { @has(found) and qualifies(found, after, limit) }
+  claim every other: Candidate<K> {
+    if @has(other) and qualifies(other, after, limit) {
+      result is some(found) and found.rank <= other.rank
+    }
+  }
 
   first_in(@root, after, limit)
 }
 
 fn first_in<K: Key + Owned>(tree: Tree<K>, after: Rank?, limit: Int) -> read Candidate<K>? {
+  proved require is_ordered(tree) and is_summarized(tree)
   claim if result is some(found) { holds(tree, found) and qualifies(found, after, limit) }
+  claim every other: Candidate<K> {
+    if holds(tree, other) and qualifies(other, after, limit) {
+      result is some(found) and found.rank <= other.rank
+    }
+  }
 
   node = try tree
+  proof none_is_lighter(tree)
   if node.lightest > limit { return none }
   if after is some(rank) and node.candidate.rank <= rank {
     return first_in(node.right, after, limit)
@@ -77,12 +89,12 @@ fn first_in<K: Key + Owned>(tree: Tree<K>, after: Rank?, limit: Int) -> read Can
 }
 
 fn add_to<K: Key + Owned>(edit tree: Tree<K>, take candidate: Candidate<K>) {
-  proved require is_ordered(tree)
+  proved require is_ordered(tree) and is_summarized(tree)
   proved require every other: Candidate<K> {
     if holds(tree, other) { other.rank != candidate.rank }
   }
 
-  claim is_ordered(tree)
+  claim is_ordered(tree) and is_summarized(tree)
   claim every other: Candidate<K> {
     holds(tree, other) == (holds(old tree, other) or other == old candidate)
   }
@@ -102,8 +114,8 @@ fn add_to<K: Key + Owned>(edit tree: Tree<K>, take candidate: Candidate<K>) {
 }
 
 fn remove_from<K: Key + Owned>(edit tree: Tree<K>, rank: Rank) {
-  proved require is_ordered(tree)
-  claim is_ordered(tree)
+  proved require is_ordered(tree) and is_summarized(tree)
+  claim is_ordered(tree) and is_summarized(tree)
   claim every other: Candidate<K> {
     holds(tree, other) == (holds(old tree, other) and other.rank != rank)
   }
@@ -124,8 +136,8 @@ fn remove_from<K: Key + Owned>(edit tree: Tree<K>, rank: Rank) {
 }
 
 fn pop_first<K: Key + Owned>(edit tree: Tree<K>) -> Candidate<K>? {
-  proved require is_ordered(tree)
-  claim is_ordered(tree)
+  proved require is_ordered(tree) and is_summarized(tree)
+  claim is_ordered(tree) and is_summarized(tree)
   claim if result is some(first) {
     every other: Candidate<K> {
       holds(old tree, other) == (holds(tree, other) or other == first)
@@ -148,7 +160,8 @@ fn pop_first<K: Key + Owned>(edit tree: Tree<K>) -> Candidate<K>? {
 
 // Mends a node after one of its sides has changed, and perhaps grown or shrunk by a level.
 fn rebalance<K: Key + Owned>(edit node: Box<Node<K>>) {
-  claim is_rearranged(some(old node), some(node))
+  proved require is_summarized(node.left) and is_summarized(node.right)
+  claim is_rearranged(some(old node), some(node)) and is_summarized(some(node))
 
   lean = height_of(node.left) - height_of(node.right)
   if lean > 1 and edit node.left is some(left) {
@@ -163,7 +176,8 @@ fn rebalance<K: Key + Owned>(edit node: Box<Node<K>>) {
 }
 
 fn rotate_left<K: Key + Owned>(edit node: Box<Node<K>>) {
-  claim is_rearranged(some(old node), some(node))
+  proved require is_summarized(node.left) and is_summarized(node.right)
+  claim is_rearranged(some(old node), some(node)) and is_summarized(some(node))
 
   var other = node.right.take() else panic("only a right child can be rotated to the left")
   node.right = other.left.take()
@@ -174,7 +188,8 @@ fn rotate_left<K: Key + Owned>(edit node: Box<Node<K>>) {
 }
 
 fn rotate_right<K: Key + Owned>(edit node: Box<Node<K>>) {
-  claim is_rearranged(some(old node), some(node))
+  proved require is_summarized(node.left) and is_summarized(node.right)
+  claim is_rearranged(some(old node), some(node)) and is_summarized(some(node))
 
   var other = node.left.take() else panic("only a left child can be rotated to the right")
   node.left = other.right.take()
@@ -222,4 +237,25 @@ spec fn is_ordered<K: Key + Owned>(tree: Tree<K>) -> Bool {
 spec fn is_rearranged<K: Key + Owned>(was: Tree<K>, now: Tree<K>) -> Bool {
   (if is_ordered(was) { is_ordered(now) })
     and every other: Candidate<K> { holds(now, other) == holds(was, other) }
+}
+
+// Whether each node's `lightest` is the least of its own weight and its children's `lightest`.
+spec fn is_summarized<K: Key + Owned>(tree: Tree<K>) -> Bool {
+  node = tree else return true
+  own = node.candidate.weight
+  is_summarized(node.left)
+    and is_summarized(node.right)
+    and node.lightest == min(own, min(node.left?.lightest else own, node.right?.lightest else own))
+}
+
+proof fn none_is_lighter<K: Key + Owned>(tree: Tree<K>) {
+  require is_summarized(tree)
+  claim every other: Candidate<K> {
+    if holds(tree, other) { tree is some(node) and node.lightest <= other.weight }
+  }
+
+  if tree is some(node) {
+    none_is_lighter(node.left)
+    none_is_lighter(node.right)
+  }
 }
