@@ -3,7 +3,9 @@
 pub module
 
 import ./core/account as accounting { Account }
-import ./core/planner { Request, Victim, are_evictable, is_allowed, taken_from, weight_of }
+import ./core/planner {
+  Request, Victim, are_current, are_evictable, is_allowed, taken_from, weight_of,
+}
 import ./core/standings { Standings }
 import ./core/queue
 
@@ -50,6 +52,13 @@ pub type FairMap<Owner: Key + Copy + Owned, K: Key + Copy + Owned, V: Owned> {
   claim @used == @accounts.entry_list().sum(pair => pair.value.used)
   claim @guaranteed <= @budget
   claim @guaranteed == @accounts.entry_list().sum(pair => pair.value.guarantee)
+  // The ranking of owners is never stale.
+  claim are_current(@standings, @accounts)
+  // No two owners tie in it.
+  claim every _, account in @accounts { account.joined < @joins }
+  claim every owner, account in @accounts {
+    every other_owner, other in @accounts { owner == other_owner or account.joined != other.joined }
+  }
 
 pub fn FairMap.new(budget: Size) -> FairMap<Owner, K, V> {
   claim result.budget == budget and every owner: Owner { result.usage(owner) is none }

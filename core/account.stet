@@ -89,11 +89,22 @@ pub fn Account.weight_of(self, key: K) -> Size {
 
 // Returns none if there's no entry that another owner could evict.
 pub fn Account.standing(self) -> Standing? {
+  claim every standing: Standing { (result == standing) == @stands_at(standing) }
+
   _ = try @queue.first(none, @used - @guarantee)
   Standing { spare: @share - @used, joined: @joined }
 }
 
 pub fn Account.into_entries(take self) -> Map<K, Entry<V>> { take @entries }
+
+// The claims above are written in terms of these definitions.
+
+// Whether the owner can lose an entry and still have its guarantee, and this is its standing.
+pub spec fn Account.stands_at(self, standing: Standing) -> Bool {
+  standing.spare == @share - @used
+    and standing.joined == @joined
+    and @queue.has_any(none, @used - @guarantee)
+}
 
 // Whether a candidate stands for an entry that's there, and that isn't pinned.
 pub spec fn describes<K: Key + Owned, V: Owned>(

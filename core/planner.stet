@@ -3,7 +3,7 @@
 
 import ./account { Account, describes }
 import ./queue { Candidate, Rank, Weight, qualifies }
-import ./standings { Standing, Standings }
+import ./standings { Rival, Standing, Standings }
 
 pub type Refusal =
   | unknown_owner
@@ -152,6 +152,17 @@ fn Draft.add(edit self, take victim: Victim<Owner, K>) {
 }
 
 // The claims above are written in terms of these definitions.
+
+// Whether the standings list just the owners that have something to give, by what they now hold.
+pub spec fn are_current<Owner: Key + Copy + Owned, K: Key + Copy + Owned, V: Owned>(
+  standings: Standings<Owner>,
+  accounts: Map<Owner, Account<K, V>>,
+) -> Bool {
+  every rival: Rival<Owner> {
+    standings.has(rival)
+      == (accounts.get(rival.owner) is some(account) and account.stands_at(rival.standing))
+  }
+}
 
 pub spec fn weight_of<Owner: Key + Owned, K: Key + Owned>(victims: [Victim<Owner, K>]) -> Int {
   victims.sum(victim => victim.candidate.weight)

@@ -57,6 +57,7 @@ pub fn Queue.remove(edit self, rank: Rank) {
 
 // Returns the first candidate that comes after a rank, if one is given, and weighs at most `limit`.
 pub fn Queue.first(self, after: Rank?, limit: Int) -> read Candidate<K>? {
+  claim (result is not none) == @has_any(after, limit)
   claim if result is some(found) { @has(found) and qualifies(found, after, limit) }
   claim every other: Candidate<K> {
     if @has(other) and qualifies(other, after, limit) {
@@ -211,6 +212,11 @@ fn height_of<K: Key + Owned>(tree: Tree<K>) -> Int { tree?.height else 0 }
 // The claims above are written in terms of these definitions.
 
 pub spec fn Queue.has(self, candidate: Candidate<K>) -> Bool { holds(@root, candidate) }
+
+pub spec fn Queue.has_any(self, after: Rank?, limit: Int) -> Bool {
+  opaque
+  any candidate: Candidate<K> { @has(candidate) and qualifies(candidate, after, limit) }
+}
 
 pub spec fn qualifies<K: Key + Owned>(candidate: Candidate<K>, after: Rank?, limit: Int) -> Bool {
   candidate.weight <= limit and if after is some(rank) { rank < candidate.rank }

@@ -8,12 +8,29 @@ pub data Standing { spare: Int, joined: Int }
 
 pub Standing is Ordered
 
-pub type Standings<Owner: Key + Copy + Owned> { owners: SortedMap<Standing, Owner> }
+pub data Rival<Owner: Owned> { standing: Standing, owner: Owner }
 
-pub fn Standings.new() -> Standings<Owner> { Standings { owners: SortedMap.new() } }
+pub type Standings<Owner: Key + Copy + Owned> { owners: SortedMap<Standing, Owner> }
+  claim @owners.is_valid()
+
+pub fn Standings.new() -> Standings<Owner> {
+  claim every rival: Rival<Owner> { not result.has(rival) }
+
+  Standings { owners: SortedMap.new() }
+}
 
 // Moves an owner after its account has changed. One with no standing isn't listed.
 pub fn Standings.update(edit self, owner: Owner, was: Standing?, now: Standing?) {
+  proved require if was is some(standing) { @has(Rival { standing, owner }) }
+  claim every rival: Rival<Owner> {
+    @has(rival)
+      == if rival.standing == now {
+        rival.owner == owner
+      } else {
+        rival.standing != was and (old self).has(rival)
+      }
+  }
+
   if was == now { return }
   if was is some(standing) { _ = @owners.remove(standing) }
   if now is some(standing) { _ = @owners.put(standing, owner) }
@@ -27,8 +44,6 @@ pub type Rivals<Owner: Key + Copy + Owned> {
   reached: Heap<Rival<Owner>>,
 }
   claim every rival in @reached.items() { rival.owner != @inserter }
-
-type Rival<Owner: Owned> { standing: Standing, owner: Owner }
 
 pub fn Standings.rivals_of(self, inserter: Owner) -> Rivals<Owner> {
   from self
@@ -59,3 +74,10 @@ pub fn Rivals.push(edit self, owner: Owner, standing: Standing) {
 }
 
 fn is_ahead<Owner: Owned>(a: Rival<Owner>, b: Rival<Owner>) -> Bool { a.standing < b.standing }
+
+// The claims above are written in terms of these definitions.
+
+pub spec fn Standings.has(self, rival: Rival<Owner>) -> Bool {
+  opaque
+  @owners.get(rival.standing) == rival.owner
+}
