@@ -3,7 +3,7 @@
 
 import ./account { Account, describes }
 import ./queue { Candidate, Rank, Weight, qualifies }
-import ./standings { Rival, Standing, Standings }
+import ./standings { Rival, Rivals, Standing, Standings }
 
 pub type Refusal =
   | unknown_owner
@@ -34,7 +34,7 @@ pub fn plan<Owner: Key + Copy + Owned, K: Key + Copy + Owned, V: Owned>(
   request: Request<Owner, K>,
   shortfall: Int,
 ) -> List<Victim<Owner, K>> fails Refusal {
-  proved require accounts.has(request.owner)
+  proved require accounts.has(request.owner) and are_current(standings, accounts)
   claim if succeeds {
     weight_of(result) >= shortfall and is_allowed(accounts, request, result)
   }
@@ -45,31 +45,56 @@ pub fn plan<Owner: Key + Copy + Owned, K: Key + Copy + Owned, V: Owned>(
   var rival = rivals.pop()
   while draft.freed < shortfall {
     invariant is_allowed(accounts, request, draft.victims)
-    invariant rival != request.owner and rivals.inserter == request.owner
+    invariant rival?.owner != request.owner and rivals.inserter == request.owner
+    invariant are_ranked(rival, rivals, accounts, draft.losses)
 
+    spec taken = draft.victims
     own_loss = draft.loss_of(request.owner)
     own = next_own(inserter, own_loss, request.key)
-    if rival is some(owner) {
-      account = accounts[owner]
-      loss = draft.loss_of(owner)
-      excess = account.used - loss.weight - account.share
-      if may_take(inserter, wanted - own_loss.weight, own is not none, excess) {
-        candidate = next_spare(account, loss) else panic("a rival has an entry to give")
-        draft.add(Victim { owner, candidate })
-        if next_spare(account, draft.loss_of(owner)) is not none {
-          rivals.push(owner, Standing { spare: candidate.weight - excess, joined: account.joined })
-        }
-
-        rival = rivals.pop()
+    if rival is some(first) {
+      if may_take(inserter, wanted - own_loss.weight, own is not none, -first.standing.spare) {
+        rival = draft.take_from(first, edit rivals, accounts)
+        proof stays_allowed(accounts, request, taken, draft.victims[taken.size])
         continue
       }
     }
 
     candidate = own else fail if rival is none { Refusal.protected } else { Refusal.over_share }
     draft.add(Victim { owner: request.owner, candidate })
+    proof stays_allowed(accounts, request, taken, draft.victims[taken.size])
   }
 
   take draft.victims
+}
+
+// Takes an entry from the first of the rivals, and returns the one that's first after that.
+fn Draft.take_from<Owner: Key + Copy + Owned, K: Key + Copy + Owned, V: Owned>(
+  edit self,
+  first: Rival<Owner>,
+  edit rest: Rivals<Owner>,
+  accounts: Map<Owner, Account<K, V>>,
+) -> Rival<Owner>? {
+  proved require are_ranked(first, rest, accounts, @losses)
+  claim are_ranked(result, rest, accounts, @losses) and rest.inserter == old rest.inserter
+  claim @victims.last() is some(victim)
+    and @victims == old @victims + [victim]
+    and victim.owner == first.owner
+    and accounts.get(first.owner) is some(giver)
+    and next_spare(giver, (old self).loss_of(first.owner)) == victim.candidate
+
+  account = accounts[first.owner]
+  candidate = next_spare(account, @loss_of(first.owner)) else never
+  @add(Victim { owner: first.owner, candidate })
+  if next_spare(account, @loss_of(first.owner)) is not none {
+    standing = Standing { ..first.standing, spare: first.standing.spare + candidate.weight }
+    rest.push(Rival { standing, owner: first.owner })
+  }
+
+  prove every rival: Rival<Owner> {
+    rest.has(rival) == (rival.owner != rest.inserter and is_standing(rival, accounts, @losses))
+  }
+
+  rest.pop()
 }
 
 // Says whether the next entry comes from a rival, and not from the inserter. `held` is what the
@@ -94,6 +119,7 @@ fn next_spare<K: Key + Copy + Owned, V: Owned>(
   account: Account<K, V>,
   loss: Loss,
 ) -> Candidate<K>? {
+  claim (result is not none) == can_spare(account, loss)
   claim if result is some(found) {
     describes(account.entries, found)
       and qualifies(found, loss.last, account.used - loss.weight - account.guarantee)
@@ -144,6 +170,13 @@ fn loss_in<Owner: Key + Owned>(losses: Map<Owner, Loss>, owner: Owner) -> Loss {
 
 fn Draft.add(edit self, take victim: Victim<Owner, K>) {
   proved require if @loss_of(victim.owner).last is some(last) { last < victim.candidate.rank }
+  claim @victims == old @victims + [victim]
+  claim @loss_of(victim.owner).last == victim.candidate.rank
+  claim @loss_of(victim.owner).weight
+    == (old self).loss_of(victim.owner).weight + victim.candidate.weight
+  claim every other: Owner {
+    other == victim.owner or @loss_of(other) == (old self).loss_of(other)
+  }
 
   weight = @loss_of(victim.owner).weight + victim.candidate.weight
   @losses[victim.owner] = Loss { weight, last: victim.candidate.rank }
@@ -162,6 +195,42 @@ pub spec fn are_current<Owner: Key + Copy + Owned, K: Key + Copy + Owned, V: Own
     standings.has(rival)
       == (accounts.get(rival.owner) is some(account) and account.stands_at(rival.standing))
   }
+}
+
+spec fn can_spare<K: Key + Copy + Owned, V: Owned>(account: Account<K, V>, loss: Loss) -> Bool {
+  account.queue.has_any(loss.last, account.used - loss.weight - account.guarantee)
+}
+
+// Whether an owner has something to give after these losses, and this is then its standing.
+spec fn is_standing<Owner: Key + Copy + Owned, K: Key + Copy + Owned, V: Owned>(
+  rival: Rival<Owner>,
+  accounts: Map<Owner, Account<K, V>>,
+  losses: Map<Owner, Loss>,
+) -> Bool {
+  loss = loss_in(losses, rival.owner)
+  accounts.get(rival.owner) is some(account)
+    and can_spare(account, loss)
+    and rival.standing.spare == account.share - (account.used - loss.weight)
+    and rival.standing.joined == account.joined
+}
+
+// Whether `first` and `rest` are just the rivals that have something to give after these losses,
+// and `first` is the furthest over its share.
+spec fn are_ranked<Owner: Key + Copy + Owned, K: Key + Copy + Owned, V: Owned>(
+  first: Rival<Owner>?,
+  rest: Rivals<Owner>,
+  accounts: Map<Owner, Account<K, V>>,
+  losses: Map<Owner, Loss>,
+) -> Bool {
+  (every rival: Rival<Owner> {
+    (rival == first or rest.has(rival))
+      == (rival.owner != rest.inserter and is_standing(rival, accounts, losses))
+  })
+    and every rival: Rival<Owner> {
+      if rest.has(rival) {
+        first is some(ahead) and ahead != rival and ahead.standing <= rival.standing
+      }
+    }
 }
 
 pub spec fn weight_of<Owner: Key + Owned, K: Key + Owned>(victims: [Victim<Owner, K>]) -> Int {
@@ -211,4 +280,28 @@ pub spec fn is_allowed<Owner: Key + Copy + Owned, K: Key + Copy + Owned, V: Owne
           and (held <= inserter.share or account.used > account.share)
       }
     }
+}
+
+proof fn stays_allowed<Owner: Key + Copy + Owned, K: Key + Copy + Owned, V: Owned>(
+  accounts: Map<Owner, Account<K, V>>,
+  request: Request<Owner, K>,
+  taken: [Victim<Owner, K>],
+  victim: Victim<Owner, K>,
+) {
+  require is_allowed(accounts, request, taken) and not taken.has(victim)
+  require accounts.get(request.owner) is some(inserter)
+    and accounts.get(victim.owner) is some(account)
+    and describes(account.entries, victim.candidate)
+    and if victim.owner == request.owner {
+      victim.candidate.key != request.key
+    } else {
+      held = inserter.used
+        - inserter.weight_of(request.key)
+        + request.weight
+        - taken_from(taken, request.owner)
+      account.used - taken_from(taken, victim.owner) - victim.candidate.weight >= account.guarantee
+        and (held <= inserter.share or account.used > account.share)
+    }
+
+  claim is_allowed(accounts, request, taken + [victim])
 }

@@ -44,33 +44,73 @@ pub type Rivals<Owner: Key + Copy + Owned> {
   reached: Heap<Rival<Owner>>,
 }
   claim every rival in @reached.items() { rival.owner != @inserter }
+  claim @listed.is_valid() and not @listed.is_reversed()
+  claim is_heap(@reached.items(), is_ahead)
+  // No rival is here twice.
+  claim every rival: Rival<Owner> {
+    @reached.items().count_of(rival) <= if is_unread(@listed, rival) { 0 } else { 1 }
+  }
 
 pub fn Standings.rivals_of(self, inserter: Owner) -> Rivals<Owner> {
   from self
+  claim result.inserter == inserter
+  claim every rival: Rival<Owner> {
+    result.has(rival) == (@has(rival) and rival.owner != inserter)
+  }
 
   Rivals { inserter, listed: @owners.iter(), reached: Heap() }
 }
 
 // Takes out the owner that's furthest over its share.
-pub fn Rivals.pop(edit self) -> Owner? {
-  claim result != @inserter and @inserter == old @inserter
-
-  // One more is read for each that's taken out, so the heap has one that's ahead of all the unread.
-  while @listed.next() is some(entry) {
-    if entry.value != @inserter {
-      @push(entry.value, entry.key)
-      break
-    }
+pub fn Rivals.pop(edit self) -> Rival<Owner>? {
+  claim result?.owner != @inserter and @inserter == old @inserter
+  claim if result is some(first) { (old self).has(first) }
+  claim every rival: Rival<Owner> { @has(rival) == ((old self).has(rival) and rival != result) }
+  claim every rival: Rival<Owner> {
+    if (old self).has(rival) { result is some(first) and first.standing <= rival.standing }
   }
 
-  (try @reached.pop(is_ahead)).owner
+  // One more is read for each that's taken out, so the heap has one that's ahead of all the unread.
+  if read_rival(edit @listed, @inserter) is some(rival) { @push(rival) }
+  @reached.pop(is_ahead)
 }
 
 // Puts an owner back, once the plan has taken an entry from it.
-pub fn Rivals.push(edit self, owner: Owner, standing: Standing) {
-  proved require owner != @inserter
+pub fn Rivals.push(edit self, take rival: Rival<Owner>) {
+  proved require rival.owner != @inserter and not @has(rival)
+  claim @inserter == old @inserter
+  claim every other: Rival<Owner> { @has(other) == ((old self).has(other) or other == rival) }
 
-  @reached.push(Rival { standing, owner }, is_ahead)
+  @reached.push(rival, is_ahead)
+}
+
+fn read_rival<Owner: Key + Copy + Owned>(
+  edit listed: sorted.Iter<Standing, Owner>,
+  inserter: Owner,
+) -> Rival<Owner>? {
+  proved require listed.is_valid() and not listed.is_reversed()
+  claim listed.is_valid() and not listed.is_reversed()
+  claim if result is some(first) { first.owner != inserter and is_unread(old listed, first) }
+  claim every rival: Rival<Owner> {
+    if rival.owner != inserter {
+      is_unread(listed, rival) == (is_unread(old listed, rival) and rival != result)
+    }
+  }
+
+  claim every rival: Rival<Owner> {
+    if is_unread(listed, rival) { result is some(first) and first.standing < rival.standing }
+  }
+
+  while listed.next() is some(entry) {
+    invariant listed.is_valid() and not listed.is_reversed()
+    invariant every rival: Rival<Owner> {
+      if rival.owner != inserter { is_unread(listed, rival) == is_unread(old listed, rival) }
+    }
+
+    if entry.value != inserter { return Rival { standing: entry.key, owner: entry.value } }
+  }
+
+  none
 }
 
 fn is_ahead<Owner: Owned>(a: Rival<Owner>, b: Rival<Owner>) -> Bool { a.standing < b.standing }
@@ -80,4 +120,16 @@ fn is_ahead<Owner: Owned>(a: Rival<Owner>, b: Rival<Owner>) -> Bool { a.standing
 pub spec fn Standings.has(self, rival: Rival<Owner>) -> Bool {
   opaque
   @owners.get(rival.standing) == rival.owner
+}
+
+pub spec fn Rivals.has(self, rival: Rival<Owner>) -> Bool {
+  opaque
+  rival.owner != @inserter and (@reached.items().count_of(rival) > 0 or is_unread(@listed, rival))
+}
+
+spec fn is_unread<Owner: Key + Copy + Owned>(
+  listed: sorted.Iter<Standing, Owner>,
+  rival: Rival<Owner>,
+) -> Bool {
+  any entry in listed.entries() { entry.key == rival.standing and entry.value == rival.owner }
 }

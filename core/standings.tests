@@ -7,9 +7,10 @@ test "rivals come out furthest over first, and a plan leaves the standings alone
   }
 
   var rivals = standings.rivals_of("cy")
-  expect rivals.pop() == "bob"
-  rivals.push("bob", at(-1, 1))
-  expect [rivals.pop(), rivals.pop(), rivals.pop(), rivals.pop()] == ["di", "bob", "ann", none]
+  expect rivals.pop()?.owner == "bob"
+  rivals.push(Rival { standing: at(-1, 1), owner: "bob" })
+  expect [rivals.pop()?.owner, rivals.pop()?.owner, rivals.pop()?.owner, rivals.pop()?.owner]
+    == ["di", "bob", "ann", none]
   expect standings.owners.values() == ["cy", "bob", "di", "ann"]
 }
 
