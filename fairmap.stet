@@ -2,10 +2,11 @@
 
 pub module
 
-import ./core/account as accounting { Account }
+import ./core/account as accounting { Account, as_candidate }
 import ./core/planner {
-  Request, Victim, are_current, are_evictable, is_allowed, taken_from, weight_of,
+  Request, Victim, are_current, are_evictable, is_allowed, never_tie, taken_from, weight_of,
 }
+import ./core/rules { Insertion }
 import ./core/standings { Standings }
 import ./core/queue
 
@@ -56,9 +57,7 @@ pub type FairMap<Owner: Key + Copy + Owned, K: Key + Copy + Owned, V: Owned> {
   claim are_current(@standings, @accounts)
   // No two owners tie in it.
   claim every _, account in @accounts { account.joined < @joins }
-  claim every owner, account in @accounts {
-    every other_owner, other in @accounts { owner == other_owner or account.joined != other.joined }
-  }
+  claim never_tie(@accounts)
 
 pub fn FairMap.new(budget: Size) -> FairMap<Owner, K, V> {
   claim result.budget == budget and every owner: Owner { result.usage(owner) is none }
@@ -137,6 +136,12 @@ pub fn FairMap.insert(
     result is :stored(evicted, _) and evicted.size == 0
   }
 
+  // It evicts just what the rules choose, in their order, and stops as soon as the entry fits.
+  claim if result is :stored(evicted, _) {
+    was.insertion(owner, key, weight) is some(insertion)
+      and insertion.makes_room(as_victims(evicted))
+  }
+
   // The new entry is in the map, and the one that it replaced is handed back.
   claim if result is :stored(_, replaced) {
     identical(replaced, was.entry(owner, key))
@@ -202,6 +207,8 @@ fn FairMap.plan(self, owner: Owner, key: K, weight: Int) -> List<Victim<Owner, K
       and @accounts.get(owner) is some(account)
       and @used - weight_of(result) - account.weight_of(key) + weight <= @budget
       and is_allowed(@accounts, Request { owner, key, weight }, result)
+      and @insertion(owner, key, weight) is some(insertion)
+      and insertion.makes_room(result)
   }
 
   account = @accounts.get(owner) else fail :unknown_owner
@@ -217,11 +224,12 @@ fn FairMap.plan(self, owner: Owner, key: K, weight: Int) -> List<Victim<Owner, K
 
 fn FairMap.evict(edit self, victims: [Victim<Owner, K>]) -> List<Evicted<Owner, K, V>> {
   proved require are_evictable(@accounts, victims)
-  claim @has_evicted(old self, victims, result)
+  claim @has_evicted(old self, victims, result) and as_victims(result) == victims
 
   var evicted = List<Evicted<Owner, K, V>>()
   for at, victim in victims {
     invariant @has_evicted(old self, victims[..at], evicted)
+    invariant as_victims(evicted) == victims[..at]
 
     entry = @remove(victim.owner, victim.candidate.key) else panic("a victim is in the map")
     evicted.push(Evicted { owner: victim.owner, key: victim.candidate.key, entry })
@@ -344,6 +352,20 @@ pub fn FairMap.keys(self, owner: Owner) -> List<K>? { (try @accounts.get(owner))
 // The claims above are written in terms of these definitions.
 
 spec fn FairMap.used_by(self, owner: Owner) -> Int { @usage(owner)?.used else 0 }
+
+// An insertion as the rules see it. It's none if the owner is unknown or the weight is out of
+// range.
+spec fn FairMap.insertion(self, owner: Owner, key: K, weight: Int) -> Insertion<Owner, K, V>? {
+  if not (@accounts.has(owner) and 0 < weight <= @budget) { return none }
+  shortfall = @used - (@entry(owner, key)?.weight else 0) + weight - @budget
+  Insertion { accounts: @accounts, request: Request { owner, key, weight }, shortfall }
+}
+
+spec fn as_victims<Owner: Key + Copy + Owned, K: Key + Copy + Owned, V: Owned>(
+  evicted: [Evicted<Owner, K, V>],
+) -> [Victim<Owner, K>] {
+  evicted.map(gone => Victim { owner: gone.owner, candidate: as_candidate(gone.key, gone.entry) })
+}
 
 // Whether two maps have the same budget, and the same owners on the same terms.
 spec fn FairMap.has_terms_of(self, was: FairMap<Owner, K, V>) -> Bool {

@@ -114,5 +114,14 @@ pub spec fn describes<K: Key + Owned, V: Owned>(
   entries.get(candidate.key) is some(entry)
     and not entry.is_pinned
     and entry.weight == candidate.weight
-    and rank_of(entry) == candidate.rank
+    and entry.importance == candidate.rank.importance
+    and entry.arrival == candidate.rank.arrival
+}
+
+pub spec fn as_candidate<K: Key + Copy + Owned, V: Owned>(key: K, entry: Entry<V>) -> Candidate<K> {
+  Candidate {
+    key,
+    rank: Rank { importance: entry.importance, arrival: entry.arrival },
+    weight: entry.weight,
+  }
 }

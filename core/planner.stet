@@ -1,8 +1,11 @@
 // Chooses the entries that have to go for an insertion to fit. It changes nothing, so an insertion
 // that turns out not to fit has nothing to undo.
 
+part proofs/planner
+
 import ./account { Account, describes }
 import ./queue { Candidate, Rank, Weight, qualifies }
+import ./rules { Insertion }
 import ./standings { Rival, Rivals, Standing, Standings }
 
 pub type Refusal =
@@ -34,9 +37,12 @@ pub fn plan<Owner: Key + Copy + Owned, K: Key + Copy + Owned, V: Owned>(
   request: Request<Owner, K>,
   shortfall: Int,
 ) -> List<Victim<Owner, K>> fails Refusal {
+  spec insertion = Insertion { accounts, request, shortfall }
+
   proved require accounts.has(request.owner) and are_current(standings, accounts)
+  proved require never_tie(accounts)
   claim if succeeds {
-    weight_of(result) >= shortfall and is_allowed(accounts, request, result)
+    insertion.makes_room(result) and is_allowed(accounts, request, result)
   }
 
   inserter = accounts[request.owner]
@@ -46,22 +52,30 @@ pub fn plan<Owner: Key + Copy + Owned, K: Key + Copy + Owned, V: Owned>(
   while draft.freed < shortfall {
     invariant is_allowed(accounts, request, draft.victims)
     invariant rival?.owner != request.owner and rivals.inserter == request.owner
+    invariant insertion.follows_rules(draft.victims)
+    invariant skips_nothing(insertion, draft)
     invariant are_ranked(rival, rivals, accounts, draft.losses)
 
-    spec taken = draft.victims
+    spec before = draft
     own_loss = draft.loss_of(request.owner)
     own = next_own(inserter, own_loss, request.key)
+    proof first_rival_leads(insertion, draft, rival, rivals)
+    prove leads_own(insertion, draft.victims, own)
     if rival is some(first) {
       if may_take(inserter, wanted - own_loss.weight, own is not none, -first.standing.spare) {
+        spec giver = first
         rival = draft.take_from(first, edit rivals, accounts)
-        proof stays_allowed(accounts, request, taken, draft.victims[taken.size])
+        spec victim = draft.victims[before.victims.size]
+        proof rival_is_next(insertion, before, giver, own, victim)
+        proof after_choosing(insertion, before, draft, victim)
         continue
       }
     }
 
     candidate = own else fail if rival is none { Refusal.protected } else { Refusal.over_share }
     draft.add(Victim { owner: request.owner, candidate })
-    proof stays_allowed(accounts, request, taken, draft.victims[taken.size])
+    proof own_is_next(insertion, before, rival, candidate)
+    proof after_choosing(insertion, before, draft, Victim { owner: request.owner, candidate })
   }
 
   take draft.victims
@@ -80,7 +94,7 @@ fn Draft.take_from<Owner: Key + Copy + Owned, K: Key + Copy + Owned, V: Owned>(
     and @victims == old @victims + [victim]
     and victim.owner == first.owner
     and accounts.get(first.owner) is some(giver)
-    and next_spare(giver, (old self).loss_of(first.owner)) == victim.candidate
+    and is_first_spare(giver, (old self).loss_of(first.owner), victim.candidate)
 
   account = accounts[first.owner]
   candidate = next_spare(account, @loss_of(first.owner)) else never
@@ -120,10 +134,7 @@ fn next_spare<K: Key + Copy + Owned, V: Owned>(
   loss: Loss,
 ) -> Candidate<K>? {
   claim (result is not none) == can_spare(account, loss)
-  claim if result is some(found) {
-    describes(account.entries, found)
-      and qualifies(found, loss.last, account.used - loss.weight - account.guarantee)
-  }
+  claim if result is some(found) { is_first_spare(account, loss, found) }
 
   account.queue.first(loss.last, account.used - loss.weight - account.guarantee)
 }
@@ -139,6 +150,14 @@ fn next_own<K: Key + Copy + Owned, V: Owned>(
     describes(account.entries, found)
       and qualifies(found, loss.last, account.used)
       and found.key != replaced
+  }
+
+  claim every other: Candidate<K> {
+    if describes(account.entries, other)
+        and qualifies(other, loss.last, other.weight)
+        and other.key != replaced {
+      result is some(found) and found.rank <= other.rank
+    }
   }
 
   candidate = try account.queue.first(loss.last, account.used)
@@ -197,40 +216,13 @@ pub spec fn are_current<Owner: Key + Copy + Owned, K: Key + Copy + Owned, V: Own
   }
 }
 
-spec fn can_spare<K: Key + Copy + Owned, V: Owned>(account: Account<K, V>, loss: Loss) -> Bool {
-  account.queue.has_any(loss.last, account.used - loss.weight - account.guarantee)
-}
-
-// Whether an owner has something to give after these losses, and this is then its standing.
-spec fn is_standing<Owner: Key + Copy + Owned, K: Key + Copy + Owned, V: Owned>(
-  rival: Rival<Owner>,
+// Whether no two owners are counted as having been added at the same time.
+pub spec fn never_tie<Owner: Key + Copy + Owned, K: Key + Copy + Owned, V: Owned>(
   accounts: Map<Owner, Account<K, V>>,
-  losses: Map<Owner, Loss>,
 ) -> Bool {
-  loss = loss_in(losses, rival.owner)
-  accounts.get(rival.owner) is some(account)
-    and can_spare(account, loss)
-    and rival.standing.spare == account.share - (account.used - loss.weight)
-    and rival.standing.joined == account.joined
-}
-
-// Whether `first` and `rest` are just the rivals that have something to give after these losses,
-// and `first` is the furthest over its share.
-spec fn are_ranked<Owner: Key + Copy + Owned, K: Key + Copy + Owned, V: Owned>(
-  first: Rival<Owner>?,
-  rest: Rivals<Owner>,
-  accounts: Map<Owner, Account<K, V>>,
-  losses: Map<Owner, Loss>,
-) -> Bool {
-  (every rival: Rival<Owner> {
-    (rival == first or rest.has(rival))
-      == (rival.owner != rest.inserter and is_standing(rival, accounts, losses))
-  })
-    and every rival: Rival<Owner> {
-      if rest.has(rival) {
-        first is some(ahead) and ahead != rival and ahead.standing <= rival.standing
-      }
-    }
+  every owner, account in accounts {
+    every other_owner, other in accounts { owner == other_owner or account.joined != other.joined }
+  }
 }
 
 pub spec fn weight_of<Owner: Key + Owned, K: Key + Owned>(victims: [Victim<Owner, K>]) -> Int {
@@ -280,28 +272,4 @@ pub spec fn is_allowed<Owner: Key + Copy + Owned, K: Key + Copy + Owned, V: Owne
           and (held <= inserter.share or account.used > account.share)
       }
     }
-}
-
-proof fn stays_allowed<Owner: Key + Copy + Owned, K: Key + Copy + Owned, V: Owned>(
-  accounts: Map<Owner, Account<K, V>>,
-  request: Request<Owner, K>,
-  taken: [Victim<Owner, K>],
-  victim: Victim<Owner, K>,
-) {
-  require is_allowed(accounts, request, taken) and not taken.has(victim)
-  require accounts.get(request.owner) is some(inserter)
-    and accounts.get(victim.owner) is some(account)
-    and describes(account.entries, victim.candidate)
-    and if victim.owner == request.owner {
-      victim.candidate.key != request.key
-    } else {
-      held = inserter.used
-        - inserter.weight_of(request.key)
-        + request.weight
-        - taken_from(taken, request.owner)
-      account.used - taken_from(taken, victim.owner) - victim.candidate.weight >= account.guarantee
-        and (held <= inserter.share or account.used > account.share)
-    }
-
-  claim is_allowed(accounts, request, taken + [victim])
 }
