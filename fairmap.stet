@@ -130,6 +130,14 @@ pub fn FairMap.insert(
     identical(self, was) and identical(returned, old value)
   }
 
+  // A refusal's reason is true.
+  claim if result is :refused(reason, _) { was.justifies(reason, owner, key, weight) }
+
+  // An entry is stored whenever the rules can make room for it.
+  claim if was.insertion(owner, key, weight) is some(insertion) and insertion.can_fit() {
+    result is :stored(..)
+  }
+
   // An entry that fits in idle space is stored, and evicts nothing.
   claim if was.usage(owner) is not none
       and 0 < weight <= was.budget - was.used + (was.entry(owner, key)?.weight else 0) {
@@ -210,6 +218,9 @@ fn FairMap.plan(self, owner: Owner, key: K, weight: Int) -> List<Victim<Owner, K
       and @insertion(owner, key, weight) is some(insertion)
       and insertion.makes_room(result)
   }
+
+  claim if fails reason { @justifies(reason, owner, key, weight) }
+  claim if @insertion(owner, key, weight) is some(insertion) and insertion.can_fit() { succeeds }
 
   account = @accounts.get(owner) else fail :unknown_owner
 
@@ -359,6 +370,16 @@ spec fn FairMap.insertion(self, owner: Owner, key: K, weight: Int) -> Insertion<
   if not (@accounts.has(owner) and 0 < weight <= @budget) { return none }
   shortfall = @used - (@entry(owner, key)?.weight else 0) + weight - @budget
   Insertion { accounts: @accounts, request: Request { owner, key, weight }, shortfall }
+}
+
+spec fn FairMap.justifies(self, reason: Refusal, owner: Owner, key: K, weight: Int) -> Bool {
+  match reason {
+    :unknown_owner => @usage(owner) is none
+    :weight_not_positive => weight < 1
+    :heavier_than_budget => weight > @budget
+    :over_share | :protected =>
+      @insertion(owner, key, weight) is some(insertion) and insertion.gets_stuck(reason)
+  }
 }
 
 spec fn as_victims<Owner: Key + Copy + Owned, K: Key + Copy + Owned, V: Owned>(

@@ -5,7 +5,7 @@ part proofs/planner
 
 import ./account { Account, describes }
 import ./queue { Candidate, Rank, Weight, qualifies }
-import ./rules { Insertion }
+import ./rules { Insertion, stuck_never_fits }
 import ./standings { Rival, Rivals, Standing, Standings }
 
 pub type Refusal =
@@ -45,6 +45,8 @@ pub fn plan<Owner: Key + Copy + Owned, K: Key + Copy + Owned, V: Owned>(
     insertion.makes_room(result) and is_allowed(accounts, request, result)
   }
 
+  claim if fails reason { insertion.gets_stuck(reason) and not insertion.can_fit() }
+
   inserter = accounts[request.owner]
   wanted = inserter.used - inserter.weight_of(request.key) + request.weight
   var draft = Draft<Owner, K> {}, rivals = standings.rivals_of(request.owner)
@@ -72,7 +74,13 @@ pub fn plan<Owner: Key + Copy + Owned, K: Key + Copy + Owned, V: Owned>(
       }
     }
 
-    candidate = own else fail if rival is none { Refusal.protected } else { Refusal.over_share }
+    candidate = own else {
+      reason = if rival is none { Refusal.protected } else { Refusal.over_share }
+      proof nothing_may_go(insertion, draft, rival, reason)
+      proof stuck_never_fits(insertion, draft.victims, reason)
+      fail reason
+    }
+
     draft.add(Victim { owner: request.owner, candidate })
     proof own_is_next(insertion, before, rival, candidate)
     proof after_choosing(insertion, before, draft, Victim { owner: request.owner, candidate })

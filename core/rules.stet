@@ -2,6 +2,8 @@
 // only the owners' terms and entries, and not the queues or the standings that the planner
 // searches. Don't have them call the planner's helpers, or one slip would change both.
 
+part proofs/rules
+
 import ./account { Account, describes }
 import ./planner { Refusal, Request, Victim, taken_from, weight_of }
 
@@ -95,4 +97,21 @@ pub spec fn Insertion.follows_rules(self, taken: [Victim<Owner, K>]) -> Bool {
 // Whether the rules evict just these entries, in this order, and the new one then fits.
 pub spec fn Insertion.makes_room(self, taken: [Victim<Owner, K>]) -> Bool {
   @follows_rules(taken) and weight_of(taken) >= @shortfall
+}
+
+// Whether the rules take these entries, and then allow no more, though the new one doesn't fit yet.
+pub spec fn Insertion.is_stuck(self, taken: [Victim<Owner, K>], reason: Refusal) -> Bool {
+  is_any_withheld = any victim: Victim<Owner, K> { @is_unprotected(taken, victim) }
+  @follows_rules(taken)
+    and weight_of(taken) < @shortfall
+    and (every victim: Victim<Owner, K> { not @may_go(taken, victim) })
+    and reason == if is_any_withheld { Refusal.over_share } else { Refusal.protected }
+}
+
+pub spec fn Insertion.gets_stuck(self, reason: Refusal) -> Bool {
+  any taken: List<Victim<Owner, K>> { @is_stuck(taken, reason) }
+}
+
+pub spec fn Insertion.can_fit(self) -> Bool {
+  any taken: List<Victim<Owner, K>> { @makes_room(taken) }
 }

@@ -171,6 +171,38 @@ proof fn own_is_next<Owner: Key + Copy + Owned, K: Key + Copy + Owned, V: Owned>
   claim insertion.is_next(draft.victims, Victim { owner: insertion.request.owner, candidate })
 }
 
+proof fn nothing_may_go<Owner: Key + Copy + Owned, K: Key + Copy + Owned, V: Owned>(
+  insertion: Insertion<Owner, K, V>,
+  draft: Draft<Owner, K>,
+  rival: Rival<Owner>?,
+  reason: Refusal,
+) {
+  require insertion.follows_rules(draft.victims), draft.freed < insertion.shortfall
+  require leads_rivals(insertion, draft.victims, rival), leads_own(insertion, draft.victims, none)
+  require if rival is some(first) {
+    own_excess = insertion.excess(draft.victims, insertion.request.owner)
+    reason == :over_share
+      and is_standing(first, insertion.accounts, draft.losses)
+      and own_excess > 0
+      and own_excess >= -first.standing.spare
+  } else {
+    reason == :protected
+  }
+
+  claim insertion.is_stuck(draft.victims, reason)
+
+  if rival is some(first) {
+    account = insertion.accounts[first.owner]
+    loss = loss_in(draft.losses, first.owner)
+    prove every candidate: Candidate<K> {
+      if account.queue.has(candidate)
+          and qualifies(candidate, loss.last, account.used - loss.weight - account.guarantee) {
+        insertion.is_unprotected(draft.victims, Victim { owner: first.owner, candidate })
+      }
+    }
+  }
+}
+
 // Taking the next entry keeps the plan's invariants.
 proof fn after_choosing<Owner: Key + Copy + Owned, K: Key + Copy + Owned, V: Owned>(
   insertion: Insertion<Owner, K, V>,
