@@ -150,6 +150,14 @@ pub fn FairMap.insert(
       and insertion.makes_room(as_victims(evicted))
   }
 
+  // A preview would have named just these entries, or given the same reason.
+  claim match result {
+    :stored(evicted, _) =>
+      was.would_evict(owner, key, weight) == evicted.map(gone => (gone.owner, gone.key))
+    :refused(reason, _) =>
+      was.would_evict(owner, key, weight) fails previewed and previewed == reason
+  }
+
   // The new entry is in the map, and the one that it replaced is handed back.
   claim if result is :stored(_, replaced) {
     identical(replaced, was.entry(owner, key))
@@ -354,11 +362,26 @@ pub fn FairMap.usage(self, owner: Owner) -> Usage? {
 }
 
 // Returns a copy of each owner, in no particular order.
-pub fn FairMap.owners(self) -> List<Owner> { @accounts.keys() }
+pub fn FairMap.owners(self) -> List<Owner> {
+  claim every owner: Owner {
+    result.count_of(owner) == if @usage(owner) is none { 0 } else { 1 }
+  }
+
+  @accounts.keys()
+}
 
 // Returns a copy of each of an owner's keys, in no particular order, or none if there's no such
 // owner.
-pub fn FairMap.keys(self, owner: Owner) -> List<K>? { (try @accounts.get(owner)).entries.keys() }
+pub fn FairMap.keys(self, owner: Owner) -> List<K>? {
+  claim (result is none) == (@usage(owner) is none)
+  claim if result is some(keys) {
+    every key: K {
+      keys.count_of(key) == if @entry(owner, key) is none { 0 } else { 1 }
+    }
+  }
+
+  (try @accounts.get(owner)).entries.keys()
+}
 
 // The claims above are written in terms of these definitions.
 
