@@ -2,7 +2,7 @@
 
 pub module
 
-import ./core/account as accounting { Account, as_candidate }
+import ./core/account as accounting { Account, arrival_of, as_candidate }
 import ./core/planner {
   Request, Victim, are_current, are_evictable, is_allowed, never_tie, taken_from, weight_of,
 }
@@ -75,6 +75,13 @@ pub fn FairMap.set_owner(edit self, owner: Owner, share: Size, guarantee: Size =
   claim if fails { identical(self, old self) }
   claim if succeeds {
     @usage(owner) is some(now) and now.share == share and now.guarantee == guarantee
+  }
+
+  // In a tie, a new owner gives after all the others, and new terms don't change an owner's turn.
+  claim if (old self).joined(owner) is some(turn) {
+    @joined(owner) == turn
+  } else if succeeds {
+    @joined(owner) is some(turn) and every _, other in old @accounts { other.joined < turn }
   }
 
   claim @leaves_other_owners(old self, owner)
@@ -167,6 +174,8 @@ pub fn FairMap.insert(
       and entry.importance == importance
       and entry.is_pinned == (replaced?.is_pinned else false)
   }
+
+  claim if result is :stored(..) { @is_newest(owner, key) }
 
   // Each entry that's reported as evicted was in the map, wasn't pinned, and is reported once.
   claim if result is :stored(evicted, _) { were_evicted(evicted, was, self) }
@@ -272,7 +281,7 @@ fn FairMap.add(
     and entry.weight == weight
     and entry.importance == importance
     and entry.is_pinned == is_pinned
-  claim @differs_only_at(old self, owner, key)
+  claim @differs_only_at(old self, owner, key) and @is_newest(owner, key)
 
   edit account = @accounts[owner]
   was = account.standing()
@@ -387,6 +396,17 @@ pub fn FairMap.keys(self, owner: Owner) -> List<K>? {
 
 spec fn FairMap.used_by(self, owner: Owner) -> Int { @usage(owner)?.used else 0 }
 
+spec fn FairMap.joined(self, owner: Owner) -> Int? { @accounts.get(owner)?.joined }
+
+// Whether an entry counts as newer than all of its owner's others.
+spec fn FairMap.is_newest(self, owner: Owner, key: K) -> Bool {
+  @entry(owner, key) is some(newest) and every other_key: K {
+    if other_key != key and @entry(owner, other_key) is some(other) {
+      arrival_of(other) < arrival_of(newest)
+    }
+  }
+}
+
 // An insertion as the rules see it. It's none if the owner is unknown or the weight is out of
 // range.
 spec fn FairMap.insertion(self, owner: Owner, key: K, weight: Int) -> Insertion<Owner, K, V>? {
@@ -411,11 +431,13 @@ spec fn as_victims<Owner: Key + Copy + Owned, K: Key + Copy + Owned, V: Owned>(
   evicted.map(gone => Victim { owner: gone.owner, candidate: as_candidate(gone.key, gone.entry) })
 }
 
-// Whether two maps have the same budget, and the same owners on the same terms.
+// Whether two maps have the same budget, and the same owners on the same terms and in the same
+// order.
 spec fn FairMap.has_terms_of(self, was: FairMap<Owner, K, V>) -> Bool {
   @budget == was.budget and every owner: Owner {
     @usage(owner)?.share == was.usage(owner)?.share
       and @usage(owner)?.guarantee == was.usage(owner)?.guarantee
+      and @joined(owner) == was.joined(owner)
   }
 }
 
@@ -447,6 +469,7 @@ spec fn FairMap.differs_only_in_marks(
       was.entry(owner, key) is some(before)
         and identical(now.value, before.value)
         and now.weight == before.weight
+        and arrival_of(now) == arrival_of(before)
     } else {
       was.entry(owner, key) is none
     }

@@ -125,3 +125,6 @@ pub spec fn as_candidate<K: Key + Copy + Owned, V: Owned>(key: K, entry: Entry<V
     weight: entry.weight,
   }
 }
+
+// Of an owner's entries, the older has the lower number.
+pub spec fn arrival_of<V: Owned>(entry: Entry<V>) -> Int { entry.arrival }
