@@ -2,7 +2,11 @@
 
 pub module
 
-import ./core/account as accounting { Account, arrival_of, as_candidate }
+must be proved
+must terminate
+must only panic explicitly
+
+import ./core/account as accounting { Account, arrival_of, as_candidate, counter_is_full }
 import ./core/planner {
   Request, Victim, are_current, are_evictable, is_allowed, never_tie, taken_from, weight_of,
 }
@@ -93,7 +97,7 @@ pub fn FairMap.set_owner(edit self, owner: Owner, share: Size, guarantee: Size =
 
   if not @accounts.has(owner) {
     @accounts[owner] = Account.new(@joins)
-    @joins += 1
+    @joins = @joins.checked_add(1) else counter_is_full()
   }
 
   edit account = @accounts[owner]
@@ -223,6 +227,10 @@ pub fn FairMap.insert(
 // that it would be refused. It changes nothing.
 pub fn FairMap.would_evict(self, owner: Owner, key: K, weight: Int) -> List<(Owner, K)>
     fails Refusal {
+  // One of insert's claims calls this, and would say nothing where it didn't return.
+  claim never panics except ["deep recursion"]
+  claim terminates
+
   @plan(owner, key, weight).map(victim => (victim.owner, victim.candidate.key))
 }
 
@@ -259,7 +267,7 @@ fn FairMap.evict(edit self, victims: [Victim<Owner, K>]) -> List<Evicted<Owner, 
     invariant @has_evicted(old self, victims[..at], evicted)
     invariant as_victims(evicted) == victims[..at]
 
-    entry = @remove(victim.owner, victim.candidate.key) else panic("a victim is in the map")
+    entry = @remove(victim.owner, victim.candidate.key) else never
     evicted.push(Evicted { owner: victim.owner, key: victim.candidate.key, entry })
   }
 

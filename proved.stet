@@ -1,24 +1,64 @@
 // A generic function's claims are proved for the types that the package calls it with. This file
 // has them proved for maps of Int and maps of Text. Users can't import it.
 
+import sorted
+import ./core/account { counter_is_full }
 import ./fairmap { FairMap }
 
-pub fn use_ints(budget: Size, amount: Size, item: Int) { use_every_call(budget, amount, item) }
-pub fn use_texts(budget: Size, amount: Size, item: Text) { use_every_call(budget, amount, item) }
+pub fn use_ints(edit map: FairMap<Int, Int, Int>, take call: Call<Int, Int, Int>) {
+  make(edit map, call)
+}
 
-fn use_every_call<T: Key + Copy + Owned>(budget: Size, amount: Size, item: T) {
-  var map = FairMap<T, T, T>.new(budget)
-  map.set_owner(item, amount)
-  _ = map.insert(item, item, item, amount)
-  _ = map.would_evict(item, item, amount)
-  _ = map.owners()
-  _ = map.keys(item)
-  proof get_finds_the_entry(map, item, item)
-  _ = map.pin(item, item)
-  _ = map.unpin(item, item)
-  _ = map.set_importance(item, item, amount)
-  _ = map.remove(item, item)
-  _ = map.remove_owner(item)
+pub fn use_texts(edit map: FairMap<Text, Text, Text>, take call: Call<Text, Text, Text>) {
+  make(edit map, call)
+}
+
+// There's a case for each of FairMap's public functions.
+pub type Call<Owner: Owned, K: Owned, V: Owned> =
+  | new(budget: Size)
+  | set_owner(owner: Owner, share: Size, guarantee: Size)
+  | remove_owner(Owner)
+  | insert(owner: Owner, key: K, value: V, weight: Int, importance: Int)
+  | would_evict(owner: Owner, key: K, weight: Int)
+  | remove(Owner, K)
+  | pin(Owner, K)
+  | unpin(Owner, K)
+  | set_importance(Owner, K, Int)
+  | get(Owner, K, V)
+  | entry(Owner, K)
+  | usage(Owner)
+  | owners
+  | keys(Owner)
+
+fn make<Owner: Key + Copy + Owned, K: Key + Copy + Owned, V: Owned>(
+  edit map: FairMap<Owner, K, V>,
+  take call: Call<Owner, K, V>,
+) {
+  // No call panics, on any map and with any arguments, unless a counter reaches 2^63, the ranking
+  // reaches 2^48 owners, or the stack runs out.
+  claim never panics except [counter_is_full, sorted.SortedMap.count_one_more, "deep recursion"]
+  claim terminates
+
+  match take call {
+    :new(budget) => map = FairMap.new(budget)
+    :set_owner(owner, share, guarantee) => map.set_owner(owner, share, guarantee)
+    :remove_owner(owner) => _ = map.remove_owner(owner)
+    :insert(owner, key, value, weight, importance) =>
+      _ = map.insert(owner, key, value, weight, importance)
+    :would_evict(owner, key, weight) => _ = map.would_evict(owner, key, weight)
+    :remove(owner, key) => _ = map.remove(owner, key)
+    :pin(owner, key) => _ = map.pin(owner, key)
+    :unpin(owner, key) => _ = map.unpin(owner, key)
+    :set_importance(owner, key, importance) => _ = map.set_importance(owner, key, importance)
+    :get(owner, key, value) => {
+      proof get_finds_the_entry(map, owner, key)
+      if edit map.get(owner, key) is some(stored) { stored = value }
+    }
+    :entry(owner, key) => _ = map.entry(owner, key)
+    :usage(owner) => _ = map.usage(owner)
+    :owners => _ = map.owners()
+    :keys(owner) => _ = map.keys(owner)
+  }
 }
 
 // `get` lends a place, so it can't have a claim of its own.

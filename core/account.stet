@@ -28,6 +28,7 @@ pub type Account<K: Key + Copy + Owned, V: Owned> {
   claim @guarantee <= @share
   claim @used == @entries.entry_list().sum(pair => pair.value.weight)
   claim every candidate: Candidate<K> { @queue.has(candidate) == describes(@entries, candidate) }
+  claim @queue.count() <= @entries.entry_list().count(pair => not pair.value.is_pinned)
   // No two entries have the same rank.
   claim every _, entry in @entries { entry.arrival < @arrivals }
   claim every key, entry in @entries {
@@ -51,16 +52,17 @@ pub fn Account.add(
   importance: Int,
   is_pinned: Bool,
 ) {
-  proved require not @entries.has(key)
+  proved require not @entries.has(key) and @used + weight <= Size.largest()
 
   entry = Entry { value, weight, importance, is_pinned, arrival: @arrivals }
   if not is_pinned { @queue.add(Candidate { key, rank: rank_of(entry), weight }) }
   @entries[key] = entry
   @used += weight
-  @arrivals += 1
+  @arrivals = @arrivals.checked_add(1) else counter_is_full()
 }
 
 pub fn Account.remove(edit self, key: K) -> Entry<V>? {
+  proof is_queued_unless_pinned(self, key)
   entry = try @entries.swap_remove(key)
   @queue.remove(rank_of(entry))
   @used -= entry.weight
@@ -69,8 +71,9 @@ pub fn Account.remove(edit self, key: K) -> Entry<V>? {
 
 // Changes what decides when an entry is evicted. It keeps its age.
 pub fn Account.mark(edit self, key: K, importance: Int, is_pinned: Bool) {
-  require @entries.has(key)
+  proved require @entries.has(key)
 
+  proof is_queued_unless_pinned(self, key)
   edit entry = @entries[key]
   @queue.remove(rank_of(entry))
   entry.importance = importance
@@ -96,6 +99,11 @@ pub fn Account.standing(self) -> Standing? {
 }
 
 pub fn Account.into_entries(take self) -> Map<K, Entry<V>> { take @entries }
+
+// It's a function of its own so that claims can allow just this panic.
+pub fn counter_is_full() -> never {
+  panic("a map can't count more than 2^63 - 1 owners or insertions")
+}
 
 // The claims above are written in terms of these definitions.
 
@@ -128,3 +136,9 @@ pub spec fn as_candidate<K: Key + Copy + Owned, V: Owned>(key: K, entry: Entry<V
 
 // Of an owner's entries, the older has the lower number.
 pub spec fn arrival_of<V: Owned>(entry: Entry<V>) -> Int { entry.arrival }
+
+proof fn is_queued_unless_pinned<K: Key + Copy + Owned, V: Owned>(account: Account<K, V>, key: K) {
+  claim if account.entries.get(key) is some(entry) and not entry.is_pinned {
+    account.queue.has(as_candidate(key, entry))
+  }
+}

@@ -40,7 +40,7 @@ pub fn plan<Owner: Key + Copy + Owned, K: Key + Copy + Owned, V: Owned>(
   spec insertion = Insertion { accounts, request, shortfall }
 
   proved require accounts.has(request.owner) and are_current(standings, accounts)
-  proved require never_tie(accounts)
+  proved require never_tie(accounts) and shortfall <= Size.largest()
   claim if succeeds {
     insertion.makes_room(result) and is_allowed(accounts, request, result)
   }
@@ -52,6 +52,7 @@ pub fn plan<Owner: Key + Copy + Owned, K: Key + Copy + Owned, V: Owned>(
   var draft = Draft<Owner, K> {}, rivals = standings.rivals_of(request.owner)
   var rival = rivals.pop()
   while draft.freed < shortfall {
+    decreases max(shortfall - draft.freed, 0)
     invariant is_allowed(accounts, request, draft.victims)
     invariant rival?.owner != request.owner and rivals.inserter == request.owner
     invariant insertion.follows_rules(draft.victims)
@@ -96,8 +97,9 @@ fn Draft.take_from<Owner: Key + Copy + Owned, K: Key + Copy + Owned, V: Owned>(
   edit rest: Rivals<Owner>,
   accounts: Map<Owner, Account<K, V>>,
 ) -> Rival<Owner>? {
-  proved require are_ranked(first, rest, accounts, @losses)
+  proved require are_ranked(first, rest, accounts, @losses) and @freed <= Size.largest()
   claim are_ranked(result, rest, accounts, @losses) and rest.inserter == old rest.inserter
+  claim @freed > old @freed
   claim @victims.last() is some(victim)
     and @victims == old @victims + [victim]
     and victim.owner == first.owner
@@ -173,13 +175,16 @@ fn next_own<K: Key + Copy + Owned, V: Owned>(
   account.queue.first(candidate.rank, account.used)
 }
 
+// A plan stops once it has freed enough, which is at most a budget and one more entry.
+type Freed = Int where 0 <= it <= 2 * Size.largest()
+
 // What a plan has taken from one owner so far, and how far along that owner's queue it has got.
-data Loss { weight: Int = 0, last: Rank? = none }
+data Loss { weight: Freed = 0, last: Rank? = none }
 
 type Draft<Owner: Key + Copy + Owned, K: Key + Owned> {
   victims: List<Victim<Owner, K>> = [],
   losses: Map<Owner, Loss> = Map(),
-  freed: Int = 0,
+  freed: Freed = 0,
 }
   claim @freed == weight_of(@victims)
   claim every owner: Owner {
@@ -197,6 +202,7 @@ fn loss_in<Owner: Key + Owned>(losses: Map<Owner, Loss>, owner: Owner) -> Loss {
 
 fn Draft.add(edit self, take victim: Victim<Owner, K>) {
   proved require if @loss_of(victim.owner).last is some(last) { last < victim.candidate.rank }
+  proved require @freed <= Size.largest()
   claim @victims == old @victims + [victim]
   claim @loss_of(victim.owner).last == victim.candidate.rank
   claim @loss_of(victim.owner).weight

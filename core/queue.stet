@@ -16,6 +16,7 @@ pub data Candidate<K: Key + Owned> { key: K, rank: Rank, weight: Weight }
 
 pub type Queue<K: Key + Owned> { root: Tree<K> = none }
   claim is_ordered(@root) and is_summarized(@root)
+  claim size_of(@root) <= Size.largest()  // So no height can overflow.
 
 type Tree<K: Key + Owned> = Box<Node<K>>?
 
@@ -29,6 +30,7 @@ type Node<K: Key + Owned> {
 
 pub fn Queue.new() -> Queue<K> {
   claim every other: Candidate<K> { not result.has(other) }
+  claim result.count() == 0
 
   Queue {}
 }
@@ -39,6 +41,8 @@ pub fn Queue.add(edit self, take candidate: Candidate<K>) {
     if @has(other) { other.rank != candidate.rank }
   }
 
+  proved require @count() < Size.largest()
+  claim @count() == (old self).count() + 1
   claim every other: Candidate<K> {
     @has(other) == ((old self).has(other) or other == old candidate)
   }
@@ -48,6 +52,11 @@ pub fn Queue.add(edit self, take candidate: Candidate<K>) {
 
 // Removes the candidate with this rank, if there is one.
 pub fn Queue.remove(edit self, rank: Rank) {
+  claim @count() <= (old self).count()
+  claim every other: Candidate<K> {
+    if (old self).has(other) and other.rank == rank { @count() < (old self).count() }
+  }
+
   claim every other: Candidate<K> {
     @has(other) == ((old self).has(other) and other.rank != rank)
   }
@@ -95,7 +104,8 @@ fn add_to<K: Key + Owned>(edit tree: Tree<K>, take candidate: Candidate<K>) {
     if holds(tree, other) { other.rank != candidate.rank }
   }
 
-  claim is_ordered(tree) and is_summarized(tree)
+  proved require size_of(tree) < Size.largest()
+  claim is_ordered(tree) and is_summarized(tree) and size_of(tree) == size_of(old tree) + 1
   claim every other: Candidate<K> {
     holds(tree, other) == (holds(old tree, other) or other == old candidate)
   }
@@ -115,8 +125,12 @@ fn add_to<K: Key + Owned>(edit tree: Tree<K>, take candidate: Candidate<K>) {
 }
 
 fn remove_from<K: Key + Owned>(edit tree: Tree<K>, rank: Rank) {
-  proved require is_ordered(tree) and is_summarized(tree)
-  claim is_ordered(tree) and is_summarized(tree)
+  proved require is_ordered(tree) and is_summarized(tree) and size_of(tree) <= Size.largest()
+  claim is_ordered(tree) and is_summarized(tree) and size_of(tree) <= size_of(old tree)
+  claim every other: Candidate<K> {
+    if holds(old tree, other) and other.rank == rank { size_of(tree) < size_of(old tree) }
+  }
+
   claim every other: Candidate<K> {
     holds(tree, other) == (holds(old tree, other) and other.rank != rank)
   }
@@ -137,8 +151,8 @@ fn remove_from<K: Key + Owned>(edit tree: Tree<K>, rank: Rank) {
 }
 
 fn pop_first<K: Key + Owned>(edit tree: Tree<K>) -> Candidate<K>? {
-  proved require is_ordered(tree) and is_summarized(tree)
-  claim is_ordered(tree) and is_summarized(tree)
+  proved require is_ordered(tree) and is_summarized(tree) and size_of(tree) <= Size.largest()
+  claim is_ordered(tree) and is_summarized(tree) and size_of(tree) == max(size_of(old tree) - 1, 0)
   claim if result is some(first) {
     every other: Candidate<K> {
       holds(old tree, other) == (holds(tree, other) or other == first)
@@ -162,6 +176,7 @@ fn pop_first<K: Key + Owned>(edit tree: Tree<K>) -> Candidate<K>? {
 // Mends a node after one of its sides has changed, and perhaps grown or shrunk by a level.
 fn rebalance<K: Key + Owned>(edit node: Box<Node<K>>) {
   proved require is_summarized(node.left) and is_summarized(node.right)
+  proved require size_of(some(node)) <= Size.largest()
   claim is_rearranged(some(old node), some(node)) and is_summarized(some(node))
 
   lean = height_of(node.left) - height_of(node.right)
@@ -177,10 +192,11 @@ fn rebalance<K: Key + Owned>(edit node: Box<Node<K>>) {
 }
 
 fn rotate_left<K: Key + Owned>(edit node: Box<Node<K>>) {
-  proved require is_summarized(node.left) and is_summarized(node.right)
+  proved require node.right is not none and is_summarized(node.left) and is_summarized(node.right)
+  proved require size_of(some(node)) <= Size.largest()
   claim is_rearranged(some(old node), some(node)) and is_summarized(some(node))
 
-  var other = node.right.take() else panic("only a right child can be rotated to the left")
+  var other = node.right.take() else never
   node.right = other.left.take()
   summarize(edit node)
   swap(edit node, edit other)
@@ -189,10 +205,11 @@ fn rotate_left<K: Key + Owned>(edit node: Box<Node<K>>) {
 }
 
 fn rotate_right<K: Key + Owned>(edit node: Box<Node<K>>) {
-  proved require is_summarized(node.left) and is_summarized(node.right)
+  proved require node.left is not none and is_summarized(node.left) and is_summarized(node.right)
+  proved require size_of(some(node)) <= Size.largest()
   claim is_rearranged(some(old node), some(node)) and is_summarized(some(node))
 
-  var other = node.left.take() else panic("only a left child can be rotated to the right")
+  var other = node.left.take() else never
   node.left = other.right.take()
   summarize(edit node)
   swap(edit node, edit other)
@@ -201,6 +218,9 @@ fn rotate_right<K: Key + Owned>(edit node: Box<Node<K>>) {
 }
 
 fn summarize<K: Key + Owned>(edit node: Box<Node<K>>) {
+  proved require is_summarized(node.left) and is_summarized(node.right)
+  proved require size_of(some(node)) <= Size.largest()
+
   node.height = 1 + max(height_of(node.left), height_of(node.right))
   node.lightest = node.candidate.weight
   if node.left is some(left) { node.lightest = min(node.lightest, left.lightest) }
@@ -212,6 +232,8 @@ fn height_of<K: Key + Owned>(tree: Tree<K>) -> Int { tree?.height else 0 }
 // The claims above are written in terms of these definitions.
 
 pub spec fn Queue.has(self, candidate: Candidate<K>) -> Bool { holds(@root, candidate) }
+
+pub spec fn Queue.count(self) -> Int { size_of(@root) }
 
 pub spec fn Queue.has_any(self, after: Rank?, limit: Int) -> Bool {
   opaque
@@ -242,15 +264,26 @@ spec fn is_ordered<K: Key + Owned>(tree: Tree<K>) -> Bool {
 // Whether two trees have the same candidates, and the second is in order if the first was.
 spec fn is_rearranged<K: Key + Owned>(was: Tree<K>, now: Tree<K>) -> Bool {
   (if is_ordered(was) { is_ordered(now) })
+    and size_of(now) == size_of(was)
     and every other: Candidate<K> { holds(now, other) == holds(was, other) }
 }
 
-// Whether each node's `lightest` is the least of its own weight and its children's `lightest`.
+spec fn size_of<K: Key + Owned>(tree: Tree<K>) -> Int {
+  claim result >= 0
+
+  node = tree else return 0
+  1 + size_of(node.left) + size_of(node.right)
+}
+
+// Whether each node's `height` and `lightest` are right.
 spec fn is_summarized<K: Key + Owned>(tree: Tree<K>) -> Bool {
+  claim if result { 0 <= height_of(tree) <= size_of(tree) }
+
   node = tree else return true
   own = node.candidate.weight
   is_summarized(node.left)
     and is_summarized(node.right)
+    and node.height == 1 + max(height_of(node.left), height_of(node.right))
     and node.lightest == min(own, min(node.left?.lightest else own, node.right?.lightest else own))
 }
 
