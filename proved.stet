@@ -1,5 +1,5 @@
 // A generic function's claims are proved for the types that the package calls it with. This file
-// has them proved for maps of Int and maps of Text. Users can't import it.
+// has them proved for maps of Int, maps of Text and maps of mixed types. Users can't import it.
 
 import sorted
 import ./core/account { counter_is_full }
@@ -10,6 +10,17 @@ pub fn use_ints(edit map: FairMap<Int, Int, Int>, take call: Call<Int, Int, Int>
 }
 
 pub fn use_texts(edit map: FairMap<Text, Text, Text>, take call: Call<Text, Text, Text>) {
+  make(edit map, call)
+}
+
+pub data Address { host: Text, port: Int }
+pub unique type Connection { unsent: List<u8> }
+
+// Text owners, record keys, and values that can't be copied.
+pub fn use_mixed(
+  edit map: FairMap<Text, Address, Connection>,
+  take call: Call<Text, Address, Connection>,
+) {
   make(edit map, call)
 }
 
