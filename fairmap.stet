@@ -6,11 +6,13 @@ must be proved
 must terminate
 must only panic explicitly
 
+part fairness
+
 import ./core/account as accounting { Account, arrival_of, as_candidate, counter_is_full }
 import ./core/planner {
   Request, Victim, are_current, are_evictable, is_allowed, never_tie, taken_from, weight_of,
 }
-import ./core/rules { Insertion }
+import ./core/rules { Insertion, none_jumped_the_queue, stuck_has_no_giver }
 import ./core/standings { Standings }
 import ./core/queue
 
@@ -192,6 +194,18 @@ pub fn FairMap.insert(
           or identical(@entry(other, other_key), was.entry(other, other_key))
           or any gone in evicted { gone.owner == other and gone.key == other_key }
       }
+    }
+  }
+
+  // The total, and each other owner's usage, change by just what came and went.
+  claim if result is :stored(evicted, replaced) {
+    @used == was.used + weight - (replaced?.weight else 0) - weight_of(as_victims(evicted))
+  }
+
+  claim if result is :stored(evicted, _) {
+    every other: Owner {
+      other == owner
+        or @used_by(other) == was.used_by(other) - taken_from(as_victims(evicted), other)
     }
   }
 

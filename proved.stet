@@ -24,7 +24,7 @@ pub fn use_mixed(
   make(edit map, call)
 }
 
-// There's a case for each of FairMap's public functions.
+// There's a case for each of FairMap's public functions, and for each function in fairness.stet.
 pub type Call<Owner: Owned, K: Owned, V: Owned> =
   | new(budget: Size)
   | set_owner(owner: Owner, share: Size, guarantee: Size)
@@ -40,6 +40,8 @@ pub type Call<Owner: Owned, K: Owned, V: Owned> =
   | usage(Owner)
   | owners
   | keys(Owner)
+  | evicts_fairly(owner: Owner, key: K, value: V, weight: Int, importance: Int)
+  | locks_nobody_out(owner: Owner, key: K, value: V, weight: Int, importance: Int)
 
 fn make<Owner: Key + Copy + Owned, K: Key + Copy + Owned, V: Owned>(
   edit map: FairMap<Owner, K, V>,
@@ -69,6 +71,10 @@ fn make<Owner: Key + Copy + Owned, K: Key + Copy + Owned, V: Owned>(
     :usage(owner) => _ = map.usage(owner)
     :owners => _ = map.owners()
     :keys(owner) => _ = map.keys(owner)
+    :evicts_fairly(owner, key, value, weight, importance) =>
+      _ = fairmap.evicts_fairly(edit map, owner, key, value, weight, importance)
+    :locks_nobody_out(owner, key, value, weight, importance) =>
+      _ = fairmap.locks_nobody_out(edit map, owner, key, value, weight, importance)
   }
 }
 

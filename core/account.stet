@@ -114,6 +114,10 @@ pub spec fn Account.stands_at(self, standing: Standing) -> Bool {
     and @queue.has_any(none, @used - @guarantee)
 }
 
+pub spec fn Account.unpinned_weight(self) -> Int {
+  @entries.entry_list().sum(pair => if pair.value.is_pinned { 0 } else { pair.value.weight })
+}
+
 // Whether a candidate stands for an entry that's there, and that isn't pinned.
 pub spec fn describes<K: Key + Owned, V: Owned>(
   entries: Map<K, Entry<V>>,

@@ -4,7 +4,7 @@
 
 part proofs/rules
 
-import ./account { Account, describes }
+import ./account { Account, Entry, as_candidate, describes }
 import ./planner { Refusal, Request, Victim, taken_from, weight_of }
 
 // An insertion that needs `shortfall` more than the idle space. In each method, `taken` is the
