@@ -15,7 +15,7 @@ pub type Weight = Size where it > 0
 pub data Candidate<K: Key + Owned> { key: K, rank: Rank, weight: Weight }
 
 pub type Queue<K: Key + Owned> { root: Tree<K> = none }
-  claim is_ordered(@root) and is_summarized(@root)
+  claim is_ordered(@root) and is_summarized(@root) and is_balanced(@root)
   claim size_of(@root) <= Size.largest()  // So no height can overflow.
 
 type Tree<K: Key + Owned> = Box<Node<K>>?
@@ -106,6 +106,10 @@ fn add_to<K: Key + Owned>(edit tree: Tree<K>, take candidate: Candidate<K>) {
 
   proved require size_of(tree) < Size.largest()
   claim is_ordered(tree) and is_summarized(tree) and size_of(tree) == size_of(old tree) + 1
+  claim if is_balanced(old tree) {
+    is_balanced(tree) and 0 <= height_of(tree) - height_of(old tree) <= 1
+  }
+
   claim every other: Candidate<K> {
     holds(tree, other) == (holds(old tree, other) or other == old candidate)
   }
@@ -127,6 +131,10 @@ fn add_to<K: Key + Owned>(edit tree: Tree<K>, take candidate: Candidate<K>) {
 fn remove_from<K: Key + Owned>(edit tree: Tree<K>, rank: Rank) {
   proved require is_ordered(tree) and is_summarized(tree) and size_of(tree) <= Size.largest()
   claim is_ordered(tree) and is_summarized(tree) and size_of(tree) <= size_of(old tree)
+  claim if is_balanced(old tree) {
+    is_balanced(tree) and 0 <= height_of(old tree) - height_of(tree) <= 1
+  }
+
   claim every other: Candidate<K> {
     if holds(old tree, other) and other.rank == rank { size_of(tree) < size_of(old tree) }
   }
@@ -153,6 +161,10 @@ fn remove_from<K: Key + Owned>(edit tree: Tree<K>, rank: Rank) {
 fn pop_first<K: Key + Owned>(edit tree: Tree<K>) -> Candidate<K>? {
   proved require is_ordered(tree) and is_summarized(tree) and size_of(tree) <= Size.largest()
   claim is_ordered(tree) and is_summarized(tree) and size_of(tree) == max(size_of(old tree) - 1, 0)
+  claim if is_balanced(old tree) {
+    is_balanced(tree) and 0 <= height_of(old tree) - height_of(tree) <= 1
+  }
+
   claim if result is some(first) {
     every other: Candidate<K> {
       holds(old tree, other) == (holds(tree, other) or other == first)
@@ -175,9 +187,15 @@ fn pop_first<K: Key + Owned>(edit tree: Tree<K>) -> Candidate<K>? {
 
 // Mends a node after one of its sides has changed, and perhaps grown or shrunk by a level.
 fn rebalance<K: Key + Owned>(edit node: Box<Node<K>>) {
+  spec taller = max(height_of(old node.left), height_of(old node.right))
+  spec gap = taller - min(height_of(old node.left), height_of(old node.right))
+
   proved require is_summarized(node.left) and is_summarized(node.right)
   proved require size_of(some(node)) <= Size.largest()
   claim is_rearranged(some(old node), some(node)) and is_summarized(some(node))
+  claim if is_balanced(old node.left) and is_balanced(old node.right) and gap <= 2 {
+    is_balanced(some(node)) and (node.height == taller + 1 or (gap == 2 and node.height == taller))
+  }
 
   lean = height_of(node.left) - height_of(node.right)
   if lean > 1 and edit node.left is some(left) {
@@ -285,6 +303,14 @@ spec fn is_summarized<K: Key + Owned>(tree: Tree<K>) -> Bool {
     and is_summarized(node.right)
     and node.height == 1 + max(height_of(node.left), height_of(node.right))
     and node.lightest == min(own, min(node.left?.lightest else own, node.right?.lightest else own))
+}
+
+// Whether each node's sides differ by at most a level, which keeps the recursions here shallow.
+spec fn is_balanced<K: Key + Owned>(tree: Tree<K>) -> Bool {
+  node = tree else return true
+  is_balanced(node.left)
+    and is_balanced(node.right)
+    and -1 <= height_of(node.left) - height_of(node.right) <= 1
 }
 
 proof fn none_is_lighter<K: Key + Owned>(tree: Tree<K>) {
