@@ -54,10 +54,11 @@ pub fn plan<Owner: Key + Copy + Owned, K: Key + Copy + Owned, V: Owned>(
   while draft.freed < shortfall {
     decreases max(shortfall - draft.freed, 0)
     invariant is_allowed(accounts, request, draft.victims)
-    invariant rival?.owner != request.owner and rivals.inserter == request.owner
     invariant insertion.follows_rules(draft.victims)
-    invariant skips_nothing(insertion, draft)
     invariant are_ranked(rival, rivals, accounts, draft.losses)
+
+    // This is why a queue can be searched from its last victim, and not from its start.
+    invariant skips_nothing(insertion, draft)
 
     spec before = draft
     own_loss = draft.loss_of(request.owner)
@@ -112,10 +113,6 @@ fn Draft.take_from<Owner: Key + Copy + Owned, K: Key + Copy + Owned, V: Owned>(
   if next_spare(account, @loss_of(first.owner)) is not none {
     standing = Standing { ..first.standing, spare: first.standing.spare + candidate.weight }
     rest.push(Rival { standing, owner: first.owner })
-  }
-
-  prove every rival: Rival<Owner> {
-    rest.has(rival) == (rival.owner != rest.inserter and is_standing(rival, accounts, @losses))
   }
 
   rest.pop()

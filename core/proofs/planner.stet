@@ -122,17 +122,12 @@ proof fn first_rival_leads<Owner: Key + Copy + Owned, K: Key + Copy + Owned, V: 
   } by {
     account = insertion.accounts[other.owner]
     loss = loss_in(draft.losses, other.owner)
-    prove 0 <= loss.weight <= account.used
-    prove account.queue.has(other.candidate)
-    prove can_spare(account, loss)
     standing = Standing {
       spare: account.share - (account.used - loss.weight),
       joined: account.joined,
     }
 
     prove is_standing(Rival { standing, owner: other.owner }, insertion.accounts, draft.losses)
-    prove first == Rival { standing, owner: other.owner }
-      or rest.has(Rival { standing, owner: other.owner })
   }
 }
 
@@ -153,7 +148,6 @@ proof fn rival_is_next<Owner: Key + Copy + Owned, K: Key + Copy + Owned, V: Owne
   claim insertion.is_next(draft.victims, victim)
 
   prove insertion.is_unprotected(draft.victims, victim)
-  prove insertion.may_go(draft.victims, victim)
 }
 
 proof fn own_is_next<Owner: Key + Copy + Owned, K: Key + Copy + Owned, V: Owned>(
@@ -229,20 +223,10 @@ proof fn after_choosing<Owner: Key + Copy + Owned, K: Key + Copy + Owned, V: Own
 
   prove insertion.may_go(before.victims, victim)
 
-  stays_allowed(insertion, before.victims, victim)
   prove after.victims[..after.victims.size - 1] == before.victims
   prove every other: Victim<Owner, K> {
     if insertion.is_unprotected(after.victims, other) {
       insertion.is_unprotected(before.victims, other) and other != victim
     }
   }
-}
-
-proof fn stays_allowed<Owner: Key + Copy + Owned, K: Key + Copy + Owned, V: Owned>(
-  insertion: Insertion<Owner, K, V>,
-  taken: [Victim<Owner, K>],
-  victim: Victim<Owner, K>,
-) {
-  require is_allowed(insertion.accounts, insertion.request, taken), insertion.may_go(taken, victim)
-  claim is_allowed(insertion.accounts, insertion.request, taken + [victim])
 }

@@ -20,10 +20,6 @@ proof fn rules_leave_no_choice<Owner: Key + Copy + Owned, K: Key + Copy + Owned,
   } else if short.size > 0 {
     at = short.size - 1
     rules_leave_no_choice(insertion, short[..at], long[..at])
-    prove short[..at] == long[..at]
-    unfold insertion.is_next(short[..at], short[at])
-    unfold insertion.is_next(short[..at], long[at])
-    prove short[at] == long[at]
   }
 }
 
@@ -69,10 +65,8 @@ pub proof fn none_jumped_the_queue<Owner: Key + Copy + Owned, K: Key + Copy + Ow
   if taken.last() is some(last) {
     earlier = taken[..taken.size - 1]
     none_jumped_the_queue(insertion, earlier, kept)
-    prove insertion.is_next(earlier, last)
     prove insertion.may_go(earlier, last)
     prove if insertion.may_go(earlier, kept) { insertion.goes_before(earlier, last, kept) }
-    prove taken_from(earlier, kept.owner) <= taken_from(taken, kept.owner)
     prove taken_from(earlier, last.owner) >= 0
   }
 }
@@ -91,8 +85,6 @@ proof fn loss_adds_up<Owner: Key + Copy + Owned, K: Key + Copy + Owned, V: Owned
   if taken.last() is some(last) {
     (earlier, pairs) = (taken[..taken.size - 1], account.entries.entry_list())
     loss_adds_up(insertion, earlier, owner, account)
-    prove taken == earlier + [last]
-    prove insertion.is_next(earlier, last)
     prove insertion.is_unprotected(earlier, last)
     if pairs.find_where(pair => pair.key == last.candidate.key) is some(at) {
       sum_differs_at(
@@ -146,13 +138,6 @@ pub proof fn stuck_has_no_giver<Owner: Key + Copy + Owned, K: Key + Copy + Owned
   } by {
     victim = Victim { owner: giver, candidate: as_candidate(pair.key, pair.value) }
     sum_without(pairs, at, each => each.value.weight)
-    sum_without(pairs, at, each => weight_if_taken(taken, giver, each))
-    sum_le(
-      pairs.without(at),
-      each => weight_if_taken(taken, giver, each),
-      each => each.value.weight,
-    )
-    prove insertion.is_unprotected(taken, victim)
     prove not insertion.may_go(taken, victim)
     prove taken_from(taken, insertion.request.owner) >= 0
   }
@@ -162,5 +147,4 @@ pub proof fn stuck_has_no_giver<Owner: Key + Copy + Owned, K: Key + Copy + Owned
     pair => if pair.value.is_pinned { 0 } else { pair.value.weight },
     pair => weight_if_taken(taken, giver, pair),
   )
-  prove taken_from(taken, giver) <= weight_of(taken)
 }
