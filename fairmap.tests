@@ -237,3 +237,17 @@ test "values that can't be copied are stored, evicted and handed back" {
   for gone in take evicted { connections.push(take gone.entry.value) }
   expect connections.map(each => each.id) == [1] and pool.remove(0, 2)?.value.id == 2
 }
+
+test "each refusal and error has its own message" {
+  expect Refusal.all.map(reason => "{reason}") == [
+    "the map has no such owner",
+    "an entry has to weigh at least 1",
+    "the entry weighs more than the whole budget",
+    "the owner would be over its share, and nobody further over can make room",
+    "pins and guarantees protect the space that the entry needs",
+  ]
+  expect TermsError.all.map(error => "{error}") == [
+    "an owner's guarantee can't be more than its share",
+    "the guarantees would add up to more than the budget",
+  ]
+}
