@@ -25,3 +25,7 @@
 6. While I'm within my share, I lose nothing to an owner that ends up over its own.
 7. Idle space is free to use. When room has to be made, it comes from the owner furthest over its
    share, least important entry first.
+8. An insertion stops evicting once its entry fits. It's refused only if that order can't fit the entry,
+   or its owner or weight is invalid, and the reason that it gives is true.
+9. A preview says just what the insertion would do.
+10. Every call ends, and no arguments make one panic.

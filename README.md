@@ -73,7 +73,7 @@ spare.
 | `:weight_not_positive` | Entries that weighed nothing could fill memory, so each weighs at least 1. |
 | `:heavier_than_budget` | The entry wouldn't fit in an empty map. |
 | `:over_share` | Others have entries left that could go, but rule 3 forbids taking them. |
-| `:protected` | All that the plan hadn't already taken is pinned, or is held by a guarantee. |
+| `:protected` | All that the plan hadn't already taken is pinned, is held by a guarantee, or is the entry being replaced. |
 
 ## Speed
 A lookup is two hash lookups. A change takes about logarithmic time, and that again for each eviction
@@ -81,22 +81,51 @@ that it plans, even if it's then refused. With a million entries and from 1 to 1
 insertion that evicts took 1 to 2.5 µs in an optimized build of test/million.stet.
 
 ## What's proved
-These are proved for maps whose owners, keys and values are all Int or all Text, and for calls that
-return.
+**Nothing is lost or overfilled** (fairmap.stet).
 - The entries never weigh more than the budget, and the guarantees never add up to more.
 - A pinned entry is never evicted, and only `unpin` takes the pin off an entry that's in the map.
 - An insertion never pushes another owner below its guarantee, or further below it.
 - A refused insertion changes nothing, and hands the value back.
 - A stored entry is in the map. Every other entry is as it was, or has gone and is handed back once.
 - If the inserter ends up over its share, no other owner that was within its share has lost anything.
-- An entry that fits in idle space is stored, and evicts nothing, if its owner is known and its weight
-  is positive.
 - The other calls that change the map lose no entry, apart from those that they hand back.
+- `owners` and `keys` list just what's there, once each.
+
+**An insertion follows the four rules above** (fairmap.stet, with the rules in core/rules.stet).
+- It evicts just the entries that the rules choose, in their order, and stops as soon as its entry
+  fits. That includes how ties are broken.
+- If its owner is known and its weight is from 1 to the budget, an entry is stored whenever the rules
+  can make room for it. One that fits in idle space evicts nothing.
+- A refusal's reason is true, as the table above words it.
+- `would_evict` names just what the same insertion would then evict, in order, or gives its reason.
+- The ranking of owners that a plan starts from always matches what they hold.
+
+**Those rules are fair in these ways** (fairness.stet).
+- The last entry that an insertion evicts couldn't have stayed.
+- Nobody loses an entry and keeps a less important one that they already had, if that's unpinned and
+  no heavier.
+- You lose nothing to someone else's insertion if a third owner stays further over its share than you
+  were, and still has an unpinned entry that its guarantee doesn't need.
+- An entry under a new key is stored if idle space and your own unpinned entries can cover it.
+- If it leaves you within your share, it's also stored if idle space and the unpinned entries of one
+  owner with no guarantee can cover it.
+
+**Every call ends, and none panics,** whatever its arguments (proved.stet), unless one of these runs out:
+- Memory or the stack. The package only recurses down an owner's queue, which is proved to be a
+  balanced tree.
+- A counter. That takes 2^63 insertions by one owner, 2^63 owners added, or 2^48 owners at once.
+
+### Where the proofs stop
+- They're made for three kinds of map: all Int, all Text, and Text owners with record keys and values
+  that can't be copied. Other types run the same code, and proved.stet is where to add one.
+- They take the claims of Stet's standard library as given.
+- They read the map through `entry` and `usage`, which have no claims of their own. `get` is proved to
+  agree with `entry`.
 
 ## What's only tested
-- The order of evictions, that a full map accepts an entry when the four rules above can fit it, and
-  which reason a refusal gives.
-- `would_evict`, `get`, `owners` and `keys`.
-- That no call panics or runs forever. Indexes and sums that aren't proved safe are checked at run time.
-
-tests/model.tests makes random calls, and compares each answer with that of a plain list.
+- That `entry` and `usage` agree with a plain list. tests/model.tests makes random calls, and compares
+  every call's answer with the list's. Its maps have budgets from 0 to 2^56, up to 3,000 owners or
+  hundreds of entries for each, and Int or mixed types.
+- That a map of a million entries works. test/million.stet runs one and prints its times, but nothing
+  fails if they get slower.
+- The wording of the refusals and errors.

@@ -181,6 +181,7 @@ pub fn FairMap.insert(
       and entry.is_pinned == (replaced?.is_pinned else false)
   }
 
+  // Of its owner's entries that are as important, the new one will go last.
   claim if result is :stored(..) { @is_newest(owner, key) }
 
   // Each entry that's reported as evicted was in the map, wasn't pinned, and is reported once.
