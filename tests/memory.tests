@@ -1,6 +1,8 @@
 // The map's memory has to follow what it holds now, and not what it once held.
 
 import fairmap { FairMap }
+import random
+import runtime
 import tasks
 
 type Table = FairMap<Int, Int, Int>
@@ -14,6 +16,53 @@ test "owners that take turns to use the idle space don't each keep its memory" {
       for key in 0..1000 { _ = table.insert(owner, key, key, 1) }
       expect table.used == 1000
       for key in 0..1000 { _ = table.remove(owner, key) }
+    }
+  })
+}
+
+// Each of these grows or shrinks some part of the map by a lot.
+type Step = fill | pin | unpin | remove | evict | remove_owner | add_crowd | remove_crowd
+
+const budget = 2000
+const regulars = 4  // The owners that hold many entries. Those numbered after them are the crowd.
+
+// A step that shrinks something may leave a few behind, so it isn't enough to free what's empty.
+fn take_step(edit table: Table, edit rng: random.Rng) {
+  (owner, count, kept) = (rng.below(regulars), rng.below(budget + 1), rng.below(4).pow(3))
+  table.set_owner(owner, share: budget)
+  match Step.all[rng.below(Step.all.size)] {
+    :fill => for key in 0..count { _ = table.insert(owner, key, key, 1) }
+    :pin => for key in 0..count { _ = table.pin(owner, key) }
+    :unpin => for key in 0..budget { _ = table.unpin(owner, key) }
+    :remove => for key in kept..budget { _ = table.remove(owner, key) }
+    :evict => _ = table.insert(owner, budget - 1, 0, weight: budget - kept)
+    :remove_owner => _ = table.remove_owner(owner)
+    :add_crowd => for n in 0..count {
+      table.set_owner(regulars + n, share: 1)
+      _ = table.insert(regulars + n, 0, 0, 1)
+    }
+    :remove_crowd => for n in kept..budget { _ = table.remove_owner(regulars + n) }
+  }
+}
+
+fn memory_left() -> Int {
+  runtime.read(:memory_left) else panic("the test has set a limit")
+}
+
+test "after any calls, memory is bounded by the entries and owners that are left" (seed: u32) {
+  tasks.isolated(limits: tasks.Limits { memory: 64 << 20 }, () => {
+    var rng = random.new(seed)
+    at_start = memory_left()
+    var table = Table.new(budget)
+    for _ in 0..20 {
+      take_step(edit table, edit rng)
+      bytes = at_start - memory_left()
+      owners = table.owners()
+      entries = owners.filter_map(owner => table.keys(owner)).sum(keys => keys.size)
+
+      // In a map that has only grown, an entry takes up to about 175 bytes, and an owner 500. This
+      // allows four times that, and a little for the map itself.
+      expect bytes <= 32_000 + 700 * entries + 2000 * owners.size
     }
   })
 }
