@@ -29,3 +29,4 @@
    or its owner or weight is invalid, and the reason that it gives is true.
 9. A preview says just what the insertion would do.
 10. Every call ends, and no arguments make one panic.
+11. The map's memory is bounded by the entries and owners that it has now, whatever it once held.

@@ -80,6 +80,12 @@ A lookup is two hash lookups. A change takes about logarithmic time, and that ag
 that it plans, even if it's then refused. With a million entries and from 1 to 100,000 owners, an
 insertion that evicts took 1 to 2.5 µs in an optimized build of test/million.stet.
 
+## Memory
+The map's memory follows the number of entries and owners that it has now, whatever it once held. An
+entry of Ints takes about 150 bytes, or up to four times that after many of its owner's have gone.
+The budget only counts the weights that you give, so if those are bytes, add that overhead, and the
+key, which is stored twice.
+
 ## What's proved
 **Nothing is lost or overfilled** (fairmap.stet).
 - The entries never weigh more than the budget, and the guarantees never add up to more.
@@ -128,4 +134,5 @@ insertion that evicts took 1 to 2.5 µs in an optimized build of test/million.st
   hundreds of entries for each, and Int or mixed types.
 - That a map of a million entries works. test/million.stet runs one and prints its times, but nothing
   fails if they get slower.
+- That memory follows what the map holds now (tests/memory.tests).
 - The wording of the refusals and errors.

@@ -9,6 +9,7 @@ must only panic explicitly
 part fairness
 
 import ./core/account as accounting { Account, arrival_of, as_candidate, counter_is_full }
+import ./core/memory { shrink_if_sparse }
 import ./core/planner {
   Request, Victim, are_current, are_evictable, is_allowed, never_tie, taken_from, weight_of,
 }
@@ -54,6 +55,7 @@ pub type FairMap<Owner: Key + Copy + Owned, K: Key + Copy + Owned, V: Owned> {
   accounts: Map<Owner, Account<K, V>> = Map(),
   standings: Standings<Owner> = Standings.new(),
   joins: Int = 0,
+  peak_accounts: Size = 0,
 }
   claim @used <= @budget
   claim @used == @accounts.entry_list().sum(pair => pair.value.used)
@@ -119,6 +121,7 @@ pub fn FairMap.remove_owner(edit self, owner: Owner) -> Map<K, Entry<V>>? {
   claim @leaves_other_owners(old self, owner)
 
   account = try @accounts.swap_remove(owner)
+  shrink_if_sparse(edit @accounts, edit @peak_accounts)
   @standings.update(owner, account.standing(), none)
   @used -= account.used
   @guaranteed -= account.guarantee

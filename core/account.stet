@@ -1,5 +1,6 @@
 // One owner's part of the map.
 
+import ./memory { shrink_if_sparse }
 import ./queue { Candidate, Queue, Rank, Weight }
 import ./standings { Standing }
 
@@ -24,6 +25,7 @@ pub type Account<K: Key + Copy + Owned, V: Owned> {
   pub readonly entries: Map<K, Entry<V>> = Map(),
   pub readonly queue: Queue<K> = Queue.new(),  // The entries that aren't pinned.
   arrivals: Int = 0,
+  peak_entries: Size = 0,
 }
   claim @guarantee <= @share
   claim @used == @entries.entry_list().sum(pair => pair.value.weight)
@@ -64,6 +66,7 @@ pub fn Account.add(
 pub fn Account.remove(edit self, key: K) -> Entry<V>? {
   proof is_queued_unless_pinned(self, key)
   entry = try @entries.swap_remove(key)
+  shrink_if_sparse(edit @entries, edit @peak_entries)
   @queue.remove(rank_of(entry))
   @used -= entry.weight
   entry
