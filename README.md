@@ -76,9 +76,9 @@ spare.
 | `:protected` | All that the plan hadn't already taken is pinned, is held by a guarantee, or is the entry being replaced. |
 
 ## Speed
-A lookup is two hash lookups. A change takes about logarithmic time, and that again for each eviction
-that it plans, even if it's then refused. With a million entries and from 1 to 100,000 owners, an
-insertion that evicts took 1 to 2.5 µs in an optimized build of test/million.stet.
+A lookup is two hash lookups. A change takes logarithmic time on average, and that again for each
+eviction that it plans, even if it's then refused. With a million entries and from 1 to 100,000
+owners, an insertion that evicts took 2 to 5 µs in an optimized build of test/million.stet.
 
 ## Memory
 The map's memory follows the number of entries and owners that it has now, whatever it once held. An
@@ -132,7 +132,8 @@ key, which is stored twice.
 - That `entry` and `usage` agree with a plain list. tests/model.tests makes random calls, and compares
   every call's answer with the list's. Its maps have budgets from 0 to 2^56, up to 3,000 owners or
   hundreds of entries for each, and Int or mixed types.
-- That a map of a million entries works. test/million.stet runs one and prints its times, but nothing
-  fails if they get slower.
+- That a map of a million entries works. test/million.stet runs one and prints its times.
+- That a change's work grows logarithmically (tests/speed.tests). Nothing fails if every call gets
+  slower by the same factor.
 - That memory follows what the map holds now (tests/memory.tests).
 - The wording of the refusals and errors.
