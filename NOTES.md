@@ -1,8 +1,20 @@
 # Notes
 
 ## Open questions about the spec
+- **May an owner keep borrowed space for good?** Here it can, since the spec lets it use idle space
+  freely, and forbids evicting a pinned entry or breaking a guarantee. But the spec also says that one
+  noisy customer shouldn't push everyone else out, and this lets it. Evictions often free a little more
+  than was needed, and an owner that keeps taking that ends up with nearly the whole map, even from
+  an owner that's guaranteed 90% of it. There are two ways, and stopping each means bending a rule:
+  - It pins what it borrows. The alternative is to refuse to pin more than an owner's share.
+  - It has a guarantee, even of 1, and grows one entry, which it can then never spare. The alternative
+    is to refuse an entry that's heavier than its owner's share, or to leave one unprotected.
+- **May a refusal be slow?** It costs as much as the evictions that it planned. An owner with 500,000
+  entries takes about 0.1 s to be refused one that's too heavy, and can repeat that while the others
+  wait. Refusing any entry that's heavier than its owner's share would stop that case at once.
 - **Is a share an amount or a proportion?** Here it's an amount of weight, as a guarantee is, and
-  "furthest over" is the weight held minus the share. Shares may add up to more than the budget.
+  "furthest over" is the weight held minus the share. Shares may add up to more than the budget, so
+  an owner whose share is the whole budget can evict all that isn't pinned or guaranteed.
 - **What if the inserter is furthest over, but has nothing left to evict?** It's refused. Moving on to
   the next owner would let one huge entry push everyone else down to their guarantees.
 - **What if an owner's least important entry is so heavy that evicting it would break the guarantee?**
@@ -10,11 +22,12 @@
 - **Should a new entry be refused if it's less important than those it would evict?** It isn't.
   Importance only orders the entries that one owner already has.
 - **Does "can't be fitted" mean by any choice of evictions?** Here it means by evicting in the spec's
-  order. Finding the entries that best fit above a guarantee is the subset-sum problem.
+  order. Finding the entries that best fit above a guarantee is the subset-sum problem. So an owner that
+  holds 1, 5 and 5 with a guarantee of 6 would give the 1 first, and a caller that needs 5 is refused.
+- **Should an entry stay if a later eviction makes its loss needless?** It doesn't, since it would
+  outlive a more important one. To free 41, forty entries of 1 go, and then one of 60.
 - **Are keys shared between owners?** No. If they were, one owner could replace another's entry, and
   so push it below its guarantee.
-- **Should pins be limited?** The spec gives no limit, so there's none. An owner that pins borrowed
-  space keeps it, even from an owner that's below its guarantee.
 
 ## Rules that must always hold
 1. The entries never weigh more than the budget.

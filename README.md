@@ -1,7 +1,8 @@
 # fairmap
 A map with one weight budget that many owners share, such as a cache that serves many customers.
 Anyone may use idle space. When the map is full, it makes room by evicting from whoever is furthest
-over their share, so one noisy customer can't push everyone else out.
+over their share, so one noisy customer can't push everyone else out, unless a pin or a guarantee
+protects what it borrowed (see "Who gets evicted").
 
 Add it to a Stet project with `stet add PATH/TO/THIS/FOLDER local/fairmap`, and then:
 
@@ -65,7 +66,9 @@ or refuse an entry that some other choice of evictions would have fitted.
 
 A guarantee protects what an owner already holds, and reserves nothing. An owner that's below its
 guarantee can still be refused, if the space is pinned, or is in an entry too heavy for its owner to
-spare.
+spare. A guarantee of just 1 protects an owner's only entry, however heavy it is. An owner that keeps
+taking idle space in either way can end up with nearly the whole map. So if you don't trust the
+owners, keep each entry's weight, and the total that each owner pins, within its share.
 
 | Refusal | Why |
 |-|-|
@@ -78,7 +81,8 @@ spare.
 ## Speed
 A lookup is two hash lookups. A change takes logarithmic time on average, and that again for each
 eviction that it plans, even if it's then refused. With a million entries and from 1 to 100,000
-owners, an insertion that evicts took 2 to 5 µs in an optimized build of test/million.stet.
+owners, an insertion that evicts took 2 to 5 µs in an optimized build of test/million.stet. One that
+was refused after planning to evict them all took 0.3 s.
 
 ## Memory
 The map's memory follows the number of entries and owners that it has now, whatever it once held. An
@@ -122,6 +126,8 @@ key, which is stored twice.
 - A counter. That takes 2^63 insertions by one owner, 2^63 owners added, or 2^48 owners at once.
 
 ### Where the proofs stop
+- The fairness claims are each about one insertion. None says that an owner gets or keeps its share
+  over time, and its own insertion can leave it below its guarantee.
 - They're made for three kinds of map: all Int, all Text, and Text owners with record keys and values
   that can't be copied. Other types run the same code, and proved.stet is where to add one.
 - They take the claims of Stet's standard library as given.

@@ -1,3 +1,5 @@
+import random
+
 type Cache = FairMap<Text, Text, Text>
 
 // Makes a map from each owner's name, share and guarantee.
@@ -250,4 +252,25 @@ test "each refusal and error has its own message" {
     "an owner's guarantee can't be more than its share",
     "the guarantees would add up to more than the budget",
   ]
+}
+
+// This isn't wanted, but the spec's rules lead to it. It's the first question in NOTES.md.
+test "an owner whose borrowed space is protected can squeeze out one that's within its guarantee" {
+  (is_pinned, guarantee) = (each(false, true), each(0, 1))
+  var cache = cache_of(100, [("ann", 90, 90), ("noisy", 10, guarantee)])
+  fill(edit cache, "ann", List.filled(10, 10))
+  var rng = random.new(1)
+  for n in 0..1000 {
+    _ = cache.insert("ann", "new{n}", "new{n}", 1 + rng.below(10))
+    idle = cache.budget - cache.used
+    _ = cache.insert("noisy", "log", "log", (cache.entry("noisy", "log")?.weight else 0) + idle)
+    if is_pinned { _ = cache.pin("noisy", "log") }
+  }
+
+  if is_pinned or guarantee > 0 {
+    expect cache.usage("ann")?.used == 1
+    expect put(edit cache, "ann", "last", 2) fails :protected
+  } else {
+    expect put(edit cache, "ann", "last", 90).has("log")
+  }
 }
