@@ -274,3 +274,12 @@ test "an owner whose borrowed space is protected can squeeze out one that's with
     expect put(edit cache, "ann", "last", 90).has("log")
   }
 }
+
+test "a pin can't keep borrowed space" {
+  var cache = cache_of(100, [("hog", 10, 0), ("shop", 90, 50)])
+  _ = put(edit cache, "hog", "a", 100)
+  _ = cache.pin("hog", "a")
+  expect cache.insert("shop", "s", "s", 1) is :stored([gone], _)
+    and (gone.owner, gone.key) == ("hog", "a")
+    and not gone.entry.is_pinned
+}
