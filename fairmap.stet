@@ -66,6 +66,7 @@ pub type FairMap<Owner: Key + Copy + Owned, K: Key + Copy + Owned, V: Owned> {
   // No two owners tie in it.
   claim every _, account in @accounts { account.joined < @joins }
   claim never_tie(@accounts)
+  claim every pub method except [get] { @raises_no_pins_over_share(old self) }
 
 pub fn FairMap.new(budget: Size) -> FairMap<Owner, K, V> {
   claim result.budget == budget and every owner: Owner { result.usage(owner) is none }
@@ -422,6 +423,10 @@ pub fn FairMap.keys(self, owner: Owner) -> List<K>? {
 
 spec fn FairMap.used_by(self, owner: Owner) -> Int { @usage(owner)?.used else 0 }
 
+spec fn FairMap.pinned_by(self, owner: Owner) -> Int {
+  if @accounts.get(owner) is some(account) { account.pinned_weight() } else { 0 }
+}
+
 spec fn FairMap.joined(self, owner: Owner) -> Int? { @accounts.get(owner)?.joined }
 
 // Whether an entry counts as newer than all of its owner's others.
@@ -430,6 +435,13 @@ spec fn FairMap.is_newest(self, owner: Owner, key: K) -> Bool {
     if other_key != key and @entry(owner, other_key) is some(other) {
       arrival_of(other) < arrival_of(newest)
     }
+  }
+}
+
+// Whether each owner's pinned weight is within its share, or else is no more than it was.
+spec fn FairMap.raises_no_pins_over_share(self, was: FairMap<Owner, K, V>) -> Bool {
+  every owner: Owner {
+    @pinned_by(owner) <= max(was.pinned_by(owner), @usage(owner)?.share else 0)
   }
 }
 

@@ -117,6 +117,10 @@ pub spec fn Account.stands_at(self, standing: Standing) -> Bool {
     and @queue.has_any(none, @used - @guarantee)
 }
 
+pub spec fn Account.pinned_weight(self) -> Int {
+  @entries.entry_list().sum(pair => if pair.value.is_pinned { pair.value.weight } else { 0 })
+}
+
 pub spec fn Account.unpinned_weight(self) -> Int {
   @entries.entry_list().sum(pair => if pair.value.is_pinned { 0 } else { pair.value.weight })
 }

@@ -1,0 +1,40 @@
+// Whatever greedy owners do, the space that they've borrowed can be taken back.
+
+import fairmap { FairMap }
+import random
+
+type Table = FairMap<Int, Int, Int>
+
+const budget = 100
+const hogs = 3
+const newcomer = hogs
+
+fn make_greedy_call(edit table: Table, edit rng: random.Rng) {
+  (owner, key) = (rng.below(hogs), rng.below(8))
+  match rng.below(10) {
+    0..=2 => _ = table.pin(owner, key)
+    3 => _ = table.unpin(owner, key)
+    4 => _ = table.remove(owner, key)
+    5 => {
+      grown = (table.entry(owner, key)?.weight else 0) + budget - table.used
+      _ = table.insert(owner, key, 0, grown)
+    }
+    else => _ = table.insert(owner, key, 0, 1 + rng.below(15), importance: rng.below(3))
+  }
+}
+
+test "a newcomer can have all of the map that's beyond the others' shares" (seed: u32) {
+  var rng = random.new(seed), table = Table.new(budget), kept = 0
+  table.set_owner(newcomer, share: budget)
+  for owner in 0..hogs {
+    share = rng.below(16)
+    table.set_owner(owner, share)
+    kept += share
+  }
+
+  for _ in 0..100 {
+    make_greedy_call(edit table, edit rng)
+    var trial = copy table
+    expect trial.insert(newcomer, 0, 0, budget - kept) is :stored(..)
+  }
+}
