@@ -5,8 +5,7 @@
   freely, and forbids evicting a pinned entry or breaking a guarantee. But the spec also says that one
   noisy customer shouldn't push everyone else out, and this lets it. Evictions often free a little more
   than was needed, and an owner that keeps taking that ends up with nearly the whole map, even from
-  an owner that's guaranteed 90% of it. There are two ways, and stopping each means bending a rule:
-  - It pins what it borrows. The alternative is to refuse to pin more than an owner's share.
+  an owner that's guaranteed 90% of it. Stopping it means bending a rule:
   - It has a guarantee, even of 1, and grows one entry, which it can then never spare. The alternative
     is to refuse an entry that's heavier than its owner's share, or to leave one unprotected.
 - **May a refusal be slow?** It costs as much as the evictions that it planned. An owner with 500,000
@@ -36,10 +35,11 @@
 4. An insertion that's refused changes nothing.
 5. No entry vanishes: whatever an insertion takes out is handed back, once.
 6. While I'm within my share, I lose nothing to an owner that ends up over its own.
-7. Idle space is free to use. When room has to be made, it comes from the owner furthest over its
-   share, least important entry first.
+7. Idle space is free to use, within rule 12. When room has to be made, it comes from the owner
+   furthest over its share, least important entry first.
 8. An insertion stops evicting once its entry fits. It's refused only if that order can't fit the entry,
-   or its owner or weight is invalid, and the reason that it gives is true.
+   its owner or weight is invalid, or rule 12 forbids it. The reason that it gives is true.
 9. A preview says just what the insertion would do.
 10. Every call ends, and no arguments make one panic.
 11. The map's memory is bounded by the entries and owners that it has now, whatever it once held.
+12. No pin or insertion raises an owner's pinned weight above its share.

@@ -1,7 +1,7 @@
 # fairmap
 A map with one weight budget that many owners share, such as a cache that serves many customers.
 Anyone may use idle space. When the map is full, it makes room by evicting from whoever is furthest
-over their share, so one noisy customer can't push everyone else out, unless a pin or a guarantee
+over their share, so one noisy customer can't push everyone else out, unless a guarantee
 protects what it borrowed (see "Who gets evicted").
 
 Add it to a Stet project with `stet add PATH/TO/THIS/FOLDER local/fairmap`, and then:
@@ -39,10 +39,10 @@ replace another's entry by using the same key. Values needn't be copyable.
 | `would_evict(owner, key, weight)` | Returns the owners and keys that `insert` would evict, or fails with its reason. It changes nothing. |
 | `get(owner, key)` | Returns the value, which you can change in place. Its weight stays as it was, so insert it again if it grows. |
 | `entry(owner, key)` | Returns the `value` along with its `weight`, `importance` and `is_pinned`. |
-| `pin(owner, key)`, `unpin(owner, key)` | Forbids or allows an entry's eviction. Pins aren't counted, so one `unpin` undoes any number. |
+| `pin(owner, key)`, `unpin(owner, key)` | Forbids or allows an entry's eviction. Pins aren't counted, so one `unpin` undoes any number. `pin` fails with `PinsOverShare`, and changes nothing, if it would raise the owner's pinned weight above its share. |
 | `set_importance(owner, key, importance)` | Changes an entry's importance. Set it from a counter on each use to evict the least recently used first. |
 | `remove(owner, key)`, `remove_owner(owner)` | Hands back one entry, or all of an owner's, even if they're pinned. |
-| `usage(owner)` | Returns an owner's `share`, `guarantee` and `used`. |
+| `usage(owner)` | Returns an owner's `share`, `guarantee` and `used`, and `pinned`, which is the weight of its pinned entries. |
 | `owners()`, `keys(owner)` | Lists them, in no particular order. |
 | `budget`, `used`, `guaranteed` | Fields with the map's totals. |
 
@@ -67,14 +67,15 @@ or refuse an entry that some other choice of evictions would have fitted.
 A guarantee protects what an owner already holds, and reserves nothing. An owner that's below its
 guarantee can still be refused, if the space is pinned, or is in an entry too heavy for its owner to
 spare. A guarantee of just 1 protects an owner's only entry, however heavy it is. An owner that keeps
-taking idle space in either way can end up with nearly the whole map. So if you don't trust the
-owners, keep each entry's weight, and the total that each owner pins, within its share.
+taking idle space in that way can end up with nearly the whole map. So if you don't trust the
+owners, keep each entry's weight within its owner's share.
 
 | Refusal | Why |
 |-|-|
 | `:unknown_owner` | `set_owner` hasn't added this owner. |
 | `:weight_not_positive` | Entries that weighed nothing could fill memory, so each weighs at least 1. |
 | `:heavier_than_budget` | The entry wouldn't fit in an empty map. |
+| `:pins_over_share` | It replaces a pinned entry with a heavier one, and the owner's pinned weight would then be above its share. |
 | `:over_share` | Others have entries left that could go, but rule 3 forbids taking them. |
 | `:protected` | All that the plan hadn't already taken is pinned, is held by a guarantee, or is the entry being replaced. |
 

@@ -23,8 +23,8 @@ pub type Weight = queue.Weight
 // A value, with its weight, its importance and whether it's pinned.
 pub type Entry<V: Owned> = accounting.Entry<V>
 
-// An owner's terms, and the weight of its entries.
-pub data Usage { share: Size, guarantee: Size, used: Size }
+// An owner's terms, the weight of its entries, and how much of that is pinned.
+pub data Usage { share: Size, guarantee: Size, used: Size, pinned: Size }
 
 pub type TermsError = guarantee_over_share | guarantees_over_budget
 
@@ -35,6 +35,13 @@ TermsError is Shown {
       :guarantees_over_budget => "the guarantees would add up to more than the budget"
     }
   }
+}
+
+// A pin was refused, since it would have raised its owner's pinned weight above its share.
+pub data PinsOverShare {}
+
+PinsOverShare is Shown {
+  fn text(self) -> Text { "{Refusal.pins_over_share}" }
 }
 
 // Why an insertion was refused. README.md explains each case.
@@ -147,7 +154,7 @@ pub fn FairMap.insert(
     identical(self, was) and identical(returned, old value)
   }
 
-  // A refusal's reason is true.
+  // A refusal's reason is the first that's true.
   claim if result is :refused(reason, _) { was.justifies(reason, owner, key, weight) }
 
   // An entry is stored whenever the rules can make room for it.
@@ -155,9 +162,9 @@ pub fn FairMap.insert(
     result is :stored(..)
   }
 
-  // An entry that fits in idle space is stored, and evicts nothing.
-  claim if was.usage(owner) is not none
-      and 0 < weight <= was.budget - was.used + (was.entry(owner, key)?.weight else 0) {
+  // An entry that fits in idle space is stored, and evicts nothing, if its owner's terms allow it.
+  claim if was.admits(owner, key, weight)
+      and weight <= was.budget - was.used + (was.entry(owner, key)?.weight else 0) {
     result is :stored(evicted, _) and evicted.size == 0
   }
 
@@ -272,7 +279,11 @@ fn FairMap.plan(self, owner: Owner, key: K, weight: Int) -> List<Victim<Owner, K
   if weight <= 0 { fail :weight_not_positive }
   if weight > @budget { fail :heavier_than_budget }
 
-  shortfall = @used - account.weight_of(key) + weight - @budget
+  growth = weight - account.weight_of(key)
+  is_pinned = account.entries.get(key)?.is_pinned else false
+  if is_pinned and not account.may_add_to_pins(growth) { fail :pins_over_share }
+
+  shortfall = @used + growth - @budget
   if shortfall <= 0 { return [] }
   planner.plan(@accounts, @standings, Request { owner, key, weight }, shortfall)
 }
@@ -330,14 +341,27 @@ pub fn FairMap.remove(edit self, owner: Owner, key: K) -> Entry<V>? {
   entry
 }
 
-// Keeps an entry from being evicted until it's unpinned. Returns false if there's no such entry.
-pub fn FairMap.pin(edit self, owner: Owner, key: K) -> Bool {
-  claim result == (@entry(owner, key) is not none) and @differs_only_in_marks(old self, owner, key)
-  claim if @entry(owner, key) is some(now) {
-    now.is_pinned and now.importance == (old self).entry(owner, key)?.importance
+// Keeps an entry from being evicted until it's unpinned. Returns false if there's no such entry,
+// and fails if this would raise the owner's pinned weight above its share.
+pub fn FairMap.pin(edit self, owner: Owner, key: K) -> Bool fails PinsOverShare {
+  spec was = old self
+
+  claim fails
+    == (was.entry(owner, key) is some(before)
+      and not before.is_pinned
+      and was.pinned_by(owner) + before.weight > (was.usage(owner)?.share else 0))
+  claim if fails { identical(self, was) }
+  claim if succeeds {
+    result == (@entry(owner, key) is not none) and @differs_only_in_marks(was, owner, key)
+  }
+
+  claim if succeeds and @entry(owner, key) is some(now) {
+    now.is_pinned and now.importance == was.entry(owner, key)?.importance
   }
 
   entry = @entry(owner, key) else return false
+  if entry.is_pinned { return true }
+  if not @accounts[owner].may_add_to_pins(entry.weight) { fail PinsOverShare {} }
   @mark(owner, key, entry.importance, is_pinned: true)
   true
 }
@@ -394,7 +418,12 @@ pub fn FairMap.entry(self, owner: Owner, key: K) -> read Entry<V>? {
 
 pub fn FairMap.usage(self, owner: Owner) -> Usage? {
   account = try @accounts.get(owner)
-  Usage { share: account.share, guarantee: account.guarantee, used: account.used }
+  Usage {
+    share: account.share,
+    guarantee: account.guarantee,
+    used: account.used,
+    pinned: account.pinned,
+  }
 }
 
 // Returns a copy of each owner, in no particular order.
@@ -423,9 +452,7 @@ pub fn FairMap.keys(self, owner: Owner) -> List<K>? {
 
 spec fn FairMap.used_by(self, owner: Owner) -> Int { @usage(owner)?.used else 0 }
 
-spec fn FairMap.pinned_by(self, owner: Owner) -> Int {
-  if @accounts.get(owner) is some(account) { account.pinned_weight() } else { 0 }
-}
+spec fn FairMap.pinned_by(self, owner: Owner) -> Int { @usage(owner)?.pinned else 0 }
 
 spec fn FairMap.joined(self, owner: Owner) -> Int? { @accounts.get(owner)?.joined }
 
@@ -445,19 +472,34 @@ spec fn FairMap.raises_no_pins_over_share(self, was: FairMap<Owner, K, V>) -> Bo
   }
 }
 
-// An insertion as the rules see it. It's none if the owner is unknown or the weight is out of
-// range.
+// Whether this replaces a pinned entry with a heavier one, and the pins would then exceed the
+// share.
+spec fn FairMap.outgrows_pins(self, owner: Owner, key: K, weight: Int) -> Bool {
+  @entry(owner, key) is some(replaced)
+    and replaced.is_pinned
+    and weight > replaced.weight
+    and @pinned_by(owner) - replaced.weight + weight > (@usage(owner)?.share else 0)
+}
+
+// Whether the owner may have this entry, if there's room for it.
+spec fn FairMap.admits(self, owner: Owner, key: K, weight: Int) -> Bool {
+  @usage(owner) is not none and 0 < weight <= @budget and not @outgrows_pins(owner, key, weight)
+}
+
+// An insertion as the rules of eviction see it. It's none if it's refused before they're asked.
 spec fn FairMap.insertion(self, owner: Owner, key: K, weight: Int) -> Insertion<Owner, K, V>? {
-  if not (@accounts.has(owner) and 0 < weight <= @budget) { return none }
+  if not @admits(owner, key, weight) { return none }
   shortfall = @used - (@entry(owner, key)?.weight else 0) + weight - @budget
   Insertion { accounts: @accounts, request: Request { owner, key, weight }, shortfall }
 }
 
+// Whether a reason is true, and none that's checked before it is.
 spec fn FairMap.justifies(self, reason: Refusal, owner: Owner, key: K, weight: Int) -> Bool {
   match reason {
     :unknown_owner => @usage(owner) is none
-    :weight_not_positive => weight < 1
-    :heavier_than_budget => weight > @budget
+    :weight_not_positive => @usage(owner) is not none and weight < 1
+    :heavier_than_budget => @usage(owner) is not none and weight > @budget
+    :pins_over_share => weight <= @budget and @outgrows_pins(owner, key, weight)
     :over_share | :protected =>
       @insertion(owner, key, weight) is some(insertion) and insertion.gets_stuck(reason)
   }

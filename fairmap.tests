@@ -13,7 +13,7 @@ test "an owner may use idle space far beyond its share" {
   var cache = cache_of(10, [("ann", 1, 0), ("bob", 9, 9)])
   expect cache.insert("ann", "a", "apple", 10) is :stored(..)
   expect cache.get("ann", "a") == "apple" and cache.used == 10
-  expect cache.usage("ann") == Usage { share: 1, guarantee: 0, used: 10 }
+  expect cache.usage("ann") == Usage { share: 1, guarantee: 0, used: 10, pinned: 0 }
 }
 
 test "two owners that use the same key have two entries" {
@@ -175,7 +175,7 @@ test "the largest budget, shares and weights don't overflow" {
 }
 
 test "a pinned entry is passed over, and gets its old place back when it's unpinned" {
-  var cache = cache_of(3, [("ann", 0, 0), ("bob", 3, 0)])
+  var cache = cache_of(3, [("ann", 1, 0), ("bob", 3, 0)])
   fill(edit cache, "ann", [1, 1, 1])
   expect cache.pin("ann", "a1")
   expect put(edit cache, "bob", "b1", 3) fails :protected
@@ -195,10 +195,11 @@ test "an owner doesn't evict its own pinned entry, even after it's replaced or r
 }
 
 test "when the owner furthest over is all pinned, only one within its share moves on to the next" {
-  var cache = cache_of(10, [("hog", 2, 0), ("ann", 4, 1), ("bob", 2, 0)])
+  var cache = cache_of(10, [("hog", 6, 0), ("ann", 4, 1), ("bob", 2, 0)])
   fill(edit cache, "hog", [6])
   fill(edit cache, "ann", [1, 1, 1, 1])
   expect cache.pin("hog", "h1")
+  cache.set_owner("hog", 2)
   expect put(edit cache, "bob", "b1", 3) fails :over_share
   expect put(edit cache, "bob", "b1", 2) == ["a1", "a2"]
 }
@@ -245,9 +246,11 @@ test "each refusal and error has its own message" {
     "the map has no such owner",
     "an entry has to weigh at least 1",
     "the entry weighs more than the whole budget",
+    "the owner's pinned entries would weigh more than its share",
     "the owner would be over its share, and nobody further over can make room",
     "pins and guarantees protect the space that the entry needs",
   ]
+  expect "{PinsOverShare {}}" == "the owner's pinned entries would weigh more than its share"
   expect TermsError.all.map(error => "{error}") == [
     "an owner's guarantee can't be more than its share",
     "the guarantees would add up to more than the budget",
@@ -264,22 +267,62 @@ test "an owner whose borrowed space is protected can squeeze out one that's with
     _ = cache.insert("ann", "new{n}", "new{n}", 1 + rng.below(10))
     idle = cache.budget - cache.used
     _ = cache.insert("noisy", "log", "log", (cache.entry("noisy", "log")?.weight else 0) + idle)
-    if is_pinned { _ = cache.pin("noisy", "log") }
+    if is_pinned {
+      _ = cache.pin("noisy", "log") catch _ { false }
+    }
   }
 
-  if is_pinned or guarantee > 0 {
+  if guarantee > 0 and not is_pinned {
     expect cache.usage("ann")?.used == 1
     expect put(edit cache, "ann", "last", 2) fails :protected
   } else {
-    expect put(edit cache, "ann", "last", 90).has("log")
+    expect put(edit cache, "ann", "last", 90).has("log") == not is_pinned
   }
 }
 
 test "a pin can't keep borrowed space" {
   var cache = cache_of(100, [("hog", 10, 0), ("shop", 90, 50)])
   _ = put(edit cache, "hog", "a", 100)
-  _ = cache.pin("hog", "a")
+  expect cache.pin("hog", "a") fails PinsOverShare {}
+  expect not cache.pin("hog", "z")
   expect cache.insert("shop", "s", "s", 1) is :stored([gone], _)
     and (gone.owner, gone.key) == ("hog", "a")
     and not gone.entry.is_pinned
+}
+
+test "an owner may pin up to its share, by pinning or by replacing" {
+  var cache = cache_of(100, [("hog", 10, 0)])
+  for (key, weight) in [("a", 6), ("b", 4), ("c", 1)] { _ = put(edit cache, "hog", key, weight) }
+  expect cache.pin("hog", "a") and cache.pin("hog", "b") and cache.usage("hog")?.pinned == 10
+  expect cache.pin("hog", "c") fails PinsOverShare {}
+  expect cache.pin("hog", "a")
+
+  expect cache.would_evict("hog", "a", 7) fails :pins_over_share
+  expect cache.insert("hog", "a", "new", 7) is :refused(:pins_over_share, "new")
+  expect cache.entry("hog", "a") is some(kept) and kept.weight == 6 and kept.is_pinned
+
+  _ = put(edit cache, "hog", "a", 5)
+  expect cache.entry("hog", "a") is some(lighter) and lighter.weight == 5 and lighter.is_pinned
+  expect cache.pin("hog", "c") and cache.usage("hog")?.pinned == 10
+}
+
+test "an owner that new terms leave over a limit keeps what it has, and can't add to it" {
+  var cache = cache_of(100, [("hog", 40, 0)])
+  for (key, weight) in [("a", 30), ("b", 1)] { _ = put(edit cache, "hog", key, weight) }
+  expect cache.pin("hog", "a")
+  cache.set_owner("hog", 10)
+  expect cache.entry("hog", "a")?.is_pinned == true and cache.pin("hog", "a")
+  expect cache.pin("hog", "b") fails PinsOverShare {}
+  expect put(edit cache, "hog", "a", 31) fails :pins_over_share
+  for weight in [30, 20] {
+    _ = put(edit cache, "hog", "a", weight)
+    expect cache.entry("hog", "a") is some(entry) and entry.weight == weight and entry.is_pinned
+  }
+}
+
+test "an owner with no share may use idle space, and can't pin it" {
+  var cache = cache_of(100, [("guest", 0, 0)])
+  expect put(edit cache, "guest", "a", 60).is_empty()
+  expect put(edit cache, "guest", "b", 60) == ["a"]
+  expect cache.pin("guest", "b") fails PinsOverShare {}
 }

@@ -22,6 +22,7 @@ pub type Account<K: Key + Copy + Owned, V: Owned> {
   pub readonly guarantee: Size = 0,
   pub readonly joined: Int,  // How many owners were added to the map before this one.
   pub readonly used: Size = 0,
+  pub readonly pinned: Size = 0,  // The part of `used` that's pinned.
   pub readonly entries: Map<K, Entry<V>> = Map(),
   pub readonly queue: Queue<K> = Queue.new(),  // The entries that aren't pinned.
   arrivals: Int = 0,
@@ -29,6 +30,7 @@ pub type Account<K: Key + Copy + Owned, V: Owned> {
 }
   claim @guarantee <= @share
   claim @used == @entries.entry_list().sum(pair => pair.value.weight)
+  claim @pinned == @pinned_weight()
   claim every candidate: Candidate<K> { @queue.has(candidate) == describes(@entries, candidate) }
   claim @queue.count() <= @entries.entry_list().count(pair => not pair.value.is_pinned)
   // No two entries have the same rank.
@@ -57,7 +59,12 @@ pub fn Account.add(
   proved require not @entries.has(key) and @used + weight <= Size.largest()
 
   entry = Entry { value, weight, importance, is_pinned, arrival: @arrivals }
-  if not is_pinned { @queue.add(Candidate { key, rank: rank_of(entry), weight }) }
+  if is_pinned {
+    @pinned += weight
+  } else {
+    @queue.add(Candidate { key, rank: rank_of(entry), weight })
+  }
+
   @entries[key] = entry
   @used += weight
   @arrivals = @arrivals.checked_add(1) else counter_is_full()
@@ -69,6 +76,7 @@ pub fn Account.remove(edit self, key: K) -> Entry<V>? {
   shrink_if_sparse(edit @entries, edit @peak_entries)
   @queue.remove(rank_of(entry))
   @used -= entry.weight
+  if entry.is_pinned { @pinned -= entry.weight }
   entry
 }
 
@@ -79,9 +87,12 @@ pub fn Account.mark(edit self, key: K, importance: Int, is_pinned: Bool) {
   proof is_queued_unless_pinned(self, key)
   edit entry = @entries[key]
   @queue.remove(rank_of(entry))
+  if entry.is_pinned { @pinned -= entry.weight }
   entry.importance = importance
   entry.is_pinned = is_pinned
-  if not is_pinned {
+  if is_pinned {
+    @pinned += entry.weight
+  } else {
     @queue.add(Candidate { key, rank: rank_of(entry), weight: entry.weight })
   }
 }
@@ -92,6 +103,10 @@ pub fn Account.value_of(self, key: K) -> edit V? { (try @entries.get(key)).value
 pub fn Account.weight_of(self, key: K) -> Size {
   if @entries.get(key) is some(entry) { entry.weight } else { 0 }
 }
+
+// Says whether the pinned weight may change by this much. New terms can leave it over the share,
+// and then it may still stay as it is, or fall.
+pub fn Account.may_add_to_pins(self, growth: Int) -> Bool { growth <= max(@share - @pinned, 0) }
 
 // Returns none if there's no entry that another owner could evict.
 pub fn Account.standing(self) -> Standing? {

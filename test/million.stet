@@ -52,7 +52,7 @@ fn behind_a_guarantee() {
 
 fn all_at_once() {
   var table = Table.new(entries)
-  for owner in 0..1000 { table.set_owner(owner, share: 0) }
+  for owner in 0..1000 { table.set_owner(owner, share: 1) }
   table.set_owner(-1, share: entries)
   for key in 0..entries { _ = put(edit table, key % 1000, key, 1) }
   _ = table.pin(0, 0)

@@ -1,7 +1,7 @@
 // Compares the package with one plain list of entries, which is searched from the start for every
 // decision. The model follows the rules in README.md, and shares no code with the package.
 
-import fairmap { FairMap, Refusal, Usage }
+import fairmap { FairMap, PinsOverShare, Refusal, Usage }
 import random
 
 data Row { owner: Int, key: Int, value: Int, weight: Int, importance: Int, is_pinned: Bool }
@@ -14,6 +14,8 @@ fn held_by(rows: [Row], owner: Int) -> Int {
   rows.filter(row => row.owner == owner).sum(row => row.weight)
 }
 
+fn pinned_by(rows: [Row], owner: Int) -> Int { held_by(rows.filter(row => row.is_pinned), owner) }
+
 // Returns what's evicted to make room for `new`.
 fn Model.insert(edit self, new: Row) -> List<Row> fails Refusal {
   mine = @terms.first_where(terms => terms.owner == new.owner) else fail :unknown_owner
@@ -22,6 +24,11 @@ fn Model.insert(edit self, new: Row) -> List<Row> fails Refusal {
 
   was_pinned = @row(new.owner, new.key)?.is_pinned else false
   var rows = @rows.filter(row => (row.owner, row.key) != (new.owner, new.key))
+  is_heavier = new.weight > (@row(new.owner, new.key)?.weight else 0)
+  if was_pinned and is_heavier and pinned_by(rows, new.owner) + new.weight > mine.share {
+    fail :pins_over_share
+  }
+
   var evicted = List<Row>()
   while rows.sum(row => row.weight) + new.weight > @budget {
     victim = next_victim(rows, @terms, mine, held_by(rows, new.owner) + new.weight)
@@ -61,6 +68,15 @@ fn next_victim(rows: [Row], owners: [Terms], mine: Terms, wanted: Int) -> Row fa
 
 fn Model.row(self, owner: Int, key: Int) -> edit Row? {
   @rows.first_where(row => row.owner == owner and row.key == key)
+}
+
+fn Model.pin(edit self, owner: Int, key: Int) -> Bool fails PinsOverShare {
+  mine = @terms.first_where(terms => terms.owner == owner) else return false
+  pinned = pinned_by(@rows, owner)
+  edit row = @row(owner, key) else return false
+  if not row.is_pinned and pinned + row.weight > mine.share { fail PinsOverShare {} }
+  row.is_pinned = true
+  true
 }
 
 fn Model.set_owner(edit self, new: Terms) -> Bool {
@@ -153,6 +169,16 @@ fn Pair.insert(edit self, new: Row) {
   @evictions += evicted.size
 }
 
+fn Pair.pin(edit self, owner: Int, key: Int) {
+  (map_owner, map_key) = (Owner.numbered(owner), K.numbered(key))
+  is_there = @model.pin(owner, key) catch _ {
+    expect @map.pin(map_owner, map_key) fails PinsOverShare {}
+    return
+  }
+
+  expect @map.pin(map_owner, map_key) == is_there
+}
+
 fn Pair.set_owner(edit self, terms: Terms) {
   owner = Owner.numbered(terms.owner)
   if @model.set_owner(terms) {
@@ -178,7 +204,9 @@ fn Pair.expect_same(self) {
     == @model.terms.map(terms => terms.owner).sorted()
   for terms in @model.terms {
     (owner, used) = (Owner.numbered(terms.owner), held_by(@model.rows, terms.owner))
-    expect @map.usage(owner) == Usage { share: terms.share, guarantee: terms.guarantee, used }
+    pinned = pinned_by(@model.rows, terms.owner)
+    expect @map.usage(owner)
+      == Usage { share: terms.share, guarantee: terms.guarantee, used, pinned }
     keys = @model.rows.filter(row => row.owner == terms.owner).map(row => row.key)
     expect @map.keys(owner).map(found => found.map(key => key.number()).sorted()) == keys.sorted()
   }
@@ -217,10 +245,7 @@ fn Pair.make_random_call(edit self, edit rng: random.Rng, scale: Scale, value: I
         == @model.row(owner, key)
       @model.rows.retain(row => (row.owner, row.key) != (owner, key))
     }
-    7..=10 => {
-      expect @map.pin(map_owner, map_key) == is_there
-      if edit @model.row(owner, key) is some(row) { row.is_pinned = true }
-    }
+    7..=10 => @pin(owner, key)
     11..=13 => {
       expect @map.unpin(map_owner, map_key) == is_there
       if edit @model.row(owner, key) is some(row) { row.is_pinned = false }

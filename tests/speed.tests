@@ -23,7 +23,7 @@ fn expect_logarithmic<E>(steps_at: fn(Size) -> Int fails E) fails E {
 
 fn full_table(size: Size, owners: Size) -> Table {
   var table = Table.new(size)
-  for owner in 0..owners { table.set_owner(owner, share: 0) }
+  for owner in 0..owners { table.set_owner(owner, share: 1) }
   for key in 0..size { _ = table.insert(key % owners, key, key, 1) }
   table
 }

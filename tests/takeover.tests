@@ -12,7 +12,7 @@ const newcomer = hogs
 fn make_greedy_call(edit table: Table, edit rng: random.Rng) {
   (owner, key) = (rng.below(hogs), rng.below(8))
   match rng.below(10) {
-    0..=2 => _ = table.pin(owner, key)
+    0..=2 => _ = table.pin(owner, key) catch _ { false }
     3 => _ = table.unpin(owner, key)
     4 => _ = table.remove(owner, key)
     5 => {
