@@ -326,3 +326,9 @@ test "an owner with no share may use idle space, and can't pin it" {
   expect put(edit cache, "guest", "b", 60) == ["a"]
   expect cache.pin("guest", "b") fails PinsOverShare {}
 }
+
+test "a guarantee of 1 can't shield a heavy entry" {
+  var cache = cache_of(100, [("hog", 10, 1), ("shop", 90, 50)])
+  _ = cache.insert("hog", "a", "apple", 100)
+  expect cache.insert("shop", "s", "s", 1) is :stored([], _)
+}
