@@ -74,6 +74,8 @@ pub type FairMap<Owner: Key + Copy + Owned, K: Key + Copy + Owned, V: Owned> {
   claim every _, account in @accounts { account.joined < @joins }
   claim never_tie(@accounts)
   claim every pub method except [get] { @raises_no_pins_over_share(old self) }
+  // Only new terms can take an owner over its limits.
+  claim every pub method except [get, set_owner] { @keeps_owners_within_limits(old self) }
 
 pub fn FairMap.new(budget: Size) -> FairMap<Owner, K, V> {
   claim result.budget == budget and every owner: Owner { result.usage(owner) is none }
@@ -98,6 +100,12 @@ pub fn FairMap.set_owner(edit self, owner: Owner, share: Size, guarantee: Size =
     @joined(owner) == turn
   } else if succeeds {
     @joined(owner) is some(turn) and every _, other in old @accounts { other.joined < turn }
+  }
+
+  // An owner that holds nothing starts within its limits, and the same terms again leave it there.
+  claim if @used_by(owner) == 0
+      or (@usage(owner) == (old self).usage(owner) and (old self).is_within_limits(owner)) {
+    @is_within_limits(owner)
   }
 
   claim @leaves_other_owners(old self, owner)
@@ -469,6 +477,21 @@ spec fn FairMap.is_newest(self, owner: Owner, key: K) -> Bool {
 spec fn FairMap.raises_no_pins_over_share(self, was: FairMap<Owner, K, V>) -> Bool {
   every owner: Owner {
     @pinned_by(owner) <= max(was.pinned_by(owner), @usage(owner)?.share else 0)
+  }
+}
+
+// Whether an owner's pins are within its share, and so is each entry that a guarantee could
+// protect.
+spec fn FairMap.is_within_limits(self, owner: Owner) -> Bool {
+  usage = @usage(owner) else return true
+  usage.pinned <= usage.share and every key: K {
+    if usage.guarantee > 0 and @entry(owner, key) is some(entry) { entry.weight <= usage.share }
+  }
+}
+
+spec fn FairMap.keeps_owners_within_limits(self, was: FairMap<Owner, K, V>) -> Bool {
+  every owner: Owner {
+    if was.is_within_limits(owner) { @is_within_limits(owner) }
   }
 }
 

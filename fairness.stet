@@ -99,6 +99,9 @@ internal fn locks_nobody_out<Owner: Key + Copy + Owned, K: Key + Copy + Owned, V
     }
   }
 
+  // Up to my share, I can always have what others hold beyond their shares and guarantees.
+  claim if is_new and was.excess(owner) + weight <= 0 and was.reclaimable() >= needed { result }
+
   :refused(reason, _) = map.insert(owner, key, value, weight, importance) else return true
   proof if is_new and was.insertion(owner, key, weight) is some(insertion) {
     prove insertion.gets_stuck(reason)
@@ -133,4 +136,12 @@ spec fn FairMap.can_spare(self, owner: Owner, key: K) -> Bool {
 
 spec fn FairMap.unpinned_weight(self, owner: Owner) -> Int {
   if @accounts.get(owner) is some(account) { account.unpinned_weight() } else { 0 }
+}
+
+// What the owners that are within their limits hold beyond their shares and guarantees, in all.
+spec fn FairMap.reclaimable(self) -> Int {
+  @accounts.entry_list().sum(pair => {
+    beyond = pair.value.used - pair.value.share - pair.value.guarantee
+    if @is_within_limits(pair.key) { max(beyond, 0) } else { 0 }
+  })
 }

@@ -23,13 +23,17 @@ fn make_greedy_call(edit table: Table, edit rng: random.Rng) {
   }
 }
 
-test "a newcomer can have all of the map that's beyond the others' shares" (seed: u32) {
+test "a newcomer can have all of the map that's beyond the others' shares and guarantees" (
+  seed: u32,
+) {
+  has_guarantees = each(false, true)
   var rng = random.new(seed), table = Table.new(budget), kept = 0
   table.set_owner(newcomer, share: budget)
   for owner in 0..hogs {
     share = rng.below(16)
-    table.set_owner(owner, share)
-    kept += share
+    guarantee = if has_guarantees { rng.below(share + 1) } else { 0 }
+    table.set_owner(owner, share, guarantee)
+    kept += share + guarantee
   }
 
   for _ in 0..100 {
