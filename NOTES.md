@@ -1,13 +1,6 @@
 # Notes
 
 ## Open questions about the spec
-- **May an owner keep borrowed space for good?** Here it can, since the spec lets it use idle space
-  freely, and forbids evicting a pinned entry or breaking a guarantee. But the spec also says that one
-  noisy customer shouldn't push everyone else out, and this lets it. Evictions often free a little more
-  than was needed, and an owner that keeps taking that ends up with nearly the whole map, even from
-  an owner that's guaranteed 90% of it. Stopping it means bending a rule:
-  - It has a guarantee, even of 1, and grows one entry, which it can then never spare. The alternative
-    is to refuse an entry that's heavier than its owner's share, or to leave one unprotected.
 - **May a refusal be slow?** It costs as much as the evictions that it planned. An owner with 500,000
   entries takes about 0.1 s to be refused one that's too heavy, and can repeat that while the others
   wait. Refusing any entry that's heavier than its owner's share would stop that case at once.
@@ -35,11 +28,14 @@
 4. An insertion that's refused changes nothing.
 5. No entry vanishes: whatever an insertion takes out is handed back, once.
 6. While I'm within my share, I lose nothing to an owner that ends up over its own.
-7. Idle space is free to use, within rule 12. When room has to be made, it comes from the owner
-   furthest over its share, least important entry first.
+7. Idle space is free to use, within rules 12 and 13. When room has to be made, it comes from the
+   owner furthest over its share, least important entry first.
 8. An insertion stops evicting once its entry fits. It's refused only if that order can't fit the entry,
-   its owner or weight is invalid, or rule 12 forbids it. The reason that it gives is true.
+   its owner or weight is invalid, or rule 12 or 13 forbids it. The reason that it gives is true.
 9. A preview says just what the insertion would do.
 10. Every call ends, and no arguments make one panic.
 11. The map's memory is bounded by the entries and owners that it has now, whatever it once held.
 12. No pin or insertion raises an owner's pinned weight above its share.
+13. An owner with a guarantee is refused any entry that's heavier than its share.
+14. Unless its terms were changed while it held entries, what an owner can keep from eviction, by pins
+    and guarantee together, is at most its share plus its guarantee.

@@ -1,8 +1,8 @@
 # fairmap
 A map with one weight budget that many owners share, such as a cache that serves many customers.
 Anyone may use idle space. When the map is full, it makes room by evicting from whoever is furthest
-over their share, so one noisy customer can't push everyone else out, unless a guarantee
-protects what it borrowed (see "Who gets evicted").
+over their share, so one noisy customer can't push everyone else out. Pins and guarantees protect
+entries from that, up to a limit (see "What an owner can keep").
 
 Add it to a Stet project with `stet add PATH/TO/THIS/FOLDER local/fairmap`, and then:
 
@@ -64,17 +64,33 @@ The inserter is counted as if it already held the new entry.
 The plan follows that order, and doesn't search for the best fit. So it can free more than is needed,
 or refuse an entry that some other choice of evictions would have fitted.
 
+## What an owner can keep
+Two limits stop an owner from keeping the space that it has borrowed. They apply even in idle space.
+- **It may pin only up to its share,** whether by `pin` or by replacing a pinned entry.
+- **If it has a guarantee, none of its entries may be heavier than its share.** It may still fill
+  idle space with lighter ones. With no guarantee, an entry may weigh up to the budget.
+
+So what an owner can keep from eviction, by pins and guarantee together, is **at most its share plus
+its guarantee.** That can be more than its share because entries go whole: with a share and a
+guarantee of 10, it can't spare either of two entries of 9. Lighter entries narrow the gap. It keeps
+less than its guarantee plus its heaviest unpinned entry, or else just what it has pinned.
+
+New terms evict and unpin nothing. An owner that they leave over a limit keeps what it has, which may
+be more than that bound, and its later calls follow the new terms.
+
 A guarantee protects what an owner already holds, and reserves nothing. An owner that's below its
 guarantee can still be refused, if the space is pinned, or is in an entry too heavy for its owner to
-spare. A guarantee of just 1 protects an owner's only entry, however heavy it is. An owner that keeps
-taking idle space in that way can end up with nearly the whole map. So if you don't trust the
-owners, keep each entry's weight within its owner's share.
+spare.
+
+## Refusals
+An insertion, or its preview, gives the first of these reasons that applies.
 
 | Refusal | Why |
 |-|-|
 | `:unknown_owner` | `set_owner` hasn't added this owner. |
 | `:weight_not_positive` | Entries that weighed nothing could fill memory, so each weighs at least 1. |
 | `:heavier_than_budget` | The entry wouldn't fit in an empty map. |
+| `:heavier_than_share` | The owner has a guarantee, and the entry weighs more than its share. |
 | `:pins_over_share` | It replaces a pinned entry with a heavier one, and the owner's pinned weight would then be above its share. |
 | `:over_share` | Others have entries left that could go, but rule 3 forbids taking them. |
 | `:protected` | All that the plan hadn't already taken is pinned, is held by a guarantee, or is the entry being replaced. |

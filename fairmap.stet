@@ -287,6 +287,9 @@ fn FairMap.plan(self, owner: Owner, key: K, weight: Int) -> List<Victim<Owner, K
   if weight <= 0 { fail :weight_not_positive }
   if weight > @budget { fail :heavier_than_budget }
 
+  // Entries go whole, so even a guarantee of 1 could protect all of this one.
+  if account.guarantee > 0 and weight > account.share { fail :heavier_than_share }
+
   growth = weight - account.weight_of(key)
   is_pinned = account.entries.get(key)?.is_pinned else false
   if is_pinned and not account.may_add_to_pins(growth) { fail :pins_over_share }
@@ -495,6 +498,10 @@ spec fn FairMap.keeps_owners_within_limits(self, was: FairMap<Owner, K, V>) -> B
   }
 }
 
+spec fn FairMap.is_heavier_than_share(self, owner: Owner, weight: Int) -> Bool {
+  @usage(owner) is some(usage) and usage.guarantee > 0 and weight > usage.share
+}
+
 // Whether this replaces a pinned entry with a heavier one, and the pins would then exceed the
 // share.
 spec fn FairMap.outgrows_pins(self, owner: Owner, key: K, weight: Int) -> Bool {
@@ -506,7 +513,10 @@ spec fn FairMap.outgrows_pins(self, owner: Owner, key: K, weight: Int) -> Bool {
 
 // Whether the owner may have this entry, if there's room for it.
 spec fn FairMap.admits(self, owner: Owner, key: K, weight: Int) -> Bool {
-  @usage(owner) is not none and 0 < weight <= @budget and not @outgrows_pins(owner, key, weight)
+  @usage(owner) is not none
+    and 0 < weight <= @budget
+    and not @is_heavier_than_share(owner, weight)
+    and not @outgrows_pins(owner, key, weight)
 }
 
 // An insertion as the rules of eviction see it. It's none if it's refused before they're asked.
@@ -522,7 +532,10 @@ spec fn FairMap.justifies(self, reason: Refusal, owner: Owner, key: K, weight: I
     :unknown_owner => @usage(owner) is none
     :weight_not_positive => @usage(owner) is not none and weight < 1
     :heavier_than_budget => @usage(owner) is not none and weight > @budget
-    :pins_over_share => weight <= @budget and @outgrows_pins(owner, key, weight)
+    :heavier_than_share => weight <= @budget and @is_heavier_than_share(owner, weight)
+    :pins_over_share => weight <= @budget
+      and not @is_heavier_than_share(owner, weight)
+      and @outgrows_pins(owner, key, weight)
     :over_share | :protected =>
       @insertion(owner, key, weight) is some(insertion) and insertion.gets_stuck(reason)
   }

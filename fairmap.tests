@@ -132,7 +132,7 @@ test "the inserter gives before an owner that's just as far over" {
 }
 
 test "an entry that a guarantee needs is passed over for a lighter one" {
-  var cache = cache_of(10, [("ann", 5, 5), ("bob", 5, 0)])
+  var cache = cache_of(10, [("ann", 6, 5), ("bob", 5, 0)])
   fill(edit cache, "ann", [6, 2, 2])
   expect put(edit cache, "bob", "b1", 5) fails :protected
   expect cache.used == 10
@@ -246,6 +246,7 @@ test "each refusal and error has its own message" {
     "the map has no such owner",
     "an entry has to weigh at least 1",
     "the entry weighs more than the whole budget",
+    "the owner has a guarantee, and the entry weighs more than its share",
     "the owner's pinned entries would weigh more than its share",
     "the owner would be over its share, and nobody further over can make room",
     "pins and guarantees protect the space that the entry needs",
@@ -257,8 +258,7 @@ test "each refusal and error has its own message" {
   ]
 }
 
-// This isn't wanted, but the spec's rules lead to it. It's the first question in NOTES.md.
-test "an owner whose borrowed space is protected can squeeze out one that's within its guarantee" {
+test "an owner that keeps taking what evictions leave idle can't squeeze another out" {
   (is_pinned, guarantee) = (each(false, true), each(0, 1))
   var cache = cache_of(100, [("ann", 90, 90), ("noisy", 10, guarantee)])
   fill(edit cache, "ann", List.filled(10, 10))
@@ -272,12 +272,8 @@ test "an owner whose borrowed space is protected can squeeze out one that's with
     }
   }
 
-  if guarantee > 0 and not is_pinned {
-    expect cache.usage("ann")?.used == 1
-    expect put(edit cache, "ann", "last", 2) fails :protected
-  } else {
-    expect put(edit cache, "ann", "last", 90).has("log") == not is_pinned
-  }
+  is_protected = is_pinned or guarantee > 0
+  expect put(edit cache, "ann", "last", 90).has("log") == not is_protected
 }
 
 test "a pin can't keep borrowed space" {
@@ -318,6 +314,11 @@ test "an owner that new terms leave over a limit keeps what it has, and can't ad
     _ = put(edit cache, "hog", "a", weight)
     expect cache.entry("hog", "a") is some(entry) and entry.weight == weight and entry.is_pinned
   }
+
+  // An entry of 21 would also raise the pins, but that's checked later.
+  cache.set_owner("hog", 10, 1)
+  expect put(edit cache, "hog", "a", each(20, 21)) fails :heavier_than_share
+  expect cache.entry("hog", "a") is some(kept) and kept.weight == 20 and kept.is_pinned
 }
 
 test "an owner with no share may use idle space, and can't pin it" {
@@ -329,6 +330,27 @@ test "an owner with no share may use idle space, and can't pin it" {
 
 test "a guarantee of 1 can't shield a heavy entry" {
   var cache = cache_of(100, [("hog", 10, 1), ("shop", 90, 50)])
-  _ = cache.insert("hog", "a", "apple", 100)
+  for (weight, reason) in [
+    (101, Refusal.heavier_than_budget),
+    (100, Refusal.heavier_than_share),
+    (11, Refusal.heavier_than_share),
+  ] {
+    expect cache.would_evict("hog", "a", weight) fails previewed and previewed == reason
+    expect cache.insert("hog", "a", "apple", weight) is :refused(given, "apple") and given == reason
+  }
+
   expect cache.insert("shop", "s", "s", 1) is :stored([], _)
+}
+
+test "an owner with a guarantee may fill idle space with lighter entries, which can be taken back" {
+  var cache = cache_of(100, [("hog", 10, 1), ("shop", 90, 50)])
+  fill(edit cache, "hog", List.filled(10, 10))
+  expect put(edit cache, "shop", "s1", 90) == List.filled_by(9, n => "h{n + 1}")
+}
+
+test "entries go whole, so a guarantee can keep an owner somewhat over its share" {
+  var cache = cache_of(100, [("hog", 10, 10), ("shop", 90, 90)])
+  fill(edit cache, "hog", [9, 9])
+  expect put(edit cache, "shop", "s1", 83) fails :protected
+  expect put(edit cache, "shop", "s1", 82).is_empty()
 }

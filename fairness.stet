@@ -82,8 +82,7 @@ internal fn locks_nobody_out<Owner: Key + Copy + Owned, K: Key + Copy + Owned, V
   importance: Int,
 ) -> Bool {
   spec was = old map
-  spec is_new =
-    was.usage(owner) is not none and was.entry(owner, key) is none and 0 < weight <= was.budget
+  spec is_new = was.admits(owner, key, weight) and was.entry(owner, key) is none
   spec needed = weight - (was.budget - was.used)
 
   // I can always trade my own unpinned entries for a new one.

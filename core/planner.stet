@@ -12,6 +12,7 @@ pub type Refusal =
   | unknown_owner
   | weight_not_positive
   | heavier_than_budget
+  | heavier_than_share
   | pins_over_share
   | over_share  // Only owners that are no further over their shares have anything left to give.
   | protected   // All that's left is pinned, or is held by a guarantee.
@@ -22,6 +23,7 @@ pub Refusal is Shown {
       :unknown_owner => "the map has no such owner"
       :weight_not_positive => "an entry has to weigh at least 1"
       :heavier_than_budget => "the entry weighs more than the whole budget"
+      :heavier_than_share => "the owner has a guarantee, and the entry weighs more than its share"
       :pins_over_share => "the owner's pinned entries would weigh more than its share"
       :over_share => "the owner would be over its share, and nobody further over can make room"
       :protected => "pins and guarantees protect the space that the entry needs"

@@ -21,6 +21,7 @@ fn Model.insert(edit self, new: Row) -> List<Row> fails Refusal {
   mine = @terms.first_where(terms => terms.owner == new.owner) else fail :unknown_owner
   if new.weight < 1 { fail :weight_not_positive }
   if new.weight > @budget { fail :heavier_than_budget }
+  if mine.guarantee > 0 and new.weight > mine.share { fail :heavier_than_share }
 
   was_pinned = @row(new.owner, new.key)?.is_pinned else false
   var rows = @rows.filter(row => (row.owner, row.key) != (new.owner, new.key))
@@ -221,9 +222,11 @@ fn Pair.expect_same(self) {
 // The ranges that a run draws its calls from. `keys` is for each owner.
 data Scale { owners: Int, keys: Int, largest_share: Int, heaviest: Int, importances: List<Int> }
 
+// Only an owner with no guarantee may store an entry that's heavier than its share. Without enough
+// of those, a map with small shares would never fill.
 fn random_terms(edit rng: random.Rng, owner: Int, scale: Scale) -> Terms {
   share = rng.below(scale.largest_share + 1)
-  Terms { owner, share, guarantee: rng.below(share + 2) }
+  Terms { owner, share, guarantee: if rng.below(3) == 0 { 0 } else { rng.below(share + 2) } }
 }
 
 fn Pair.add_owners(edit self, edit rng: random.Rng, scale: Scale) {

@@ -23,6 +23,18 @@ fn make_greedy_call(edit table: Table, edit rng: random.Rng) {
   }
 }
 
+// The narrower limit that README.md gives for an owner whose entries are light.
+fn most_kept(table: Table, owner: Int) -> Int {
+  usage = table.usage(owner) else panic("each hog has terms")
+  entries = (table.keys(owner) else []).filter_map(key => copy table.entry(owner, key))
+  heaviest = entries.filter(entry => not entry.is_pinned).map(entry => entry.weight).max() else 0
+  if usage.guarantee == 0 {
+    usage.pinned
+  } else {
+    max(usage.pinned, usage.guarantee + heaviest - 1)
+  }
+}
+
 test "a newcomer can have all of the map that's beyond the others' shares and guarantees" (
   seed: u32,
 ) {
@@ -38,7 +50,10 @@ test "a newcomer can have all of the map that's beyond the others' shares and gu
 
   for _ in 0..100 {
     make_greedy_call(edit table, edit rng)
-    var trial = copy table
-    expect trial.insert(newcomer, 0, 0, budget - kept) is :stored(..)
+    narrowed = List.filled_by(hogs, owner => most_kept(table, owner)).sum()
+    for weight in [budget - kept, budget - narrowed] {
+      var trial = copy table
+      expect trial.insert(newcomer, 0, 0, weight) is :stored(..)
+    }
   }
 }
