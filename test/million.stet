@@ -61,8 +61,32 @@ fn all_at_once() {
   timed("evicting a million at once", 1, _ => put(edit table, -1, 0, entries) == entries)
 }
 
+// Owner 0's entry wouldn't fit even if all of its others went, and owner 1 is within its share.
+fn hopeless_retries() {
+  half = entries / 2
+  var table = Table.new(entries)
+  for owner in 0..2 { table.set_owner(owner, share: half) }
+  start = Clock.monotonic()
+  for key in 0..entries { _ = put(edit table, key % 2, key, 1) }
+
+  // All the refusals together have to take less time than filling the map did.
+  filled = Clock.monotonic()
+  deadline = filled + (filled - start)
+  timed("refusing a hopeless entry", 10_000, _ => {
+    if Clock.monotonic() >= deadline { panic("the refusals took longer than filling the map") }
+    table.insert(0, -1, 0, 600_000) is :refused(:over_share, _)
+  })
+
+  timed("trading half a million for one", 1, _ => {
+    table.insert(0, -1, 0, half) is :stored(evicted, _)
+      and evicted.size == half
+      and evicted.all(gone => gone.owner == 0)
+  })
+}
+
 fn main() {
   for owners in [1, 1000, 100_000] { churn(owners) }
   behind_a_guarantee()
   all_at_once()
+  hopeless_retries()
 }
