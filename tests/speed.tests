@@ -2,6 +2,7 @@
 // so they give the same answer on any machine.
 
 import fairmap { FairMap }
+import random
 import runtime
 
 type Table = FairMap<Int, Int, Int>
@@ -60,4 +61,57 @@ test "so do pinning, reranking and removing, with the memory that's freed on the
       if has_many_owners { expect table.remove_owner(owner) is not none }
     })
   })
+}
+
+// Owner 0 has about half of the entries, and one or many others have the rest. Each owner has
+// pinned none, some or all of its own, and holds near its share or far from it.
+fn drawn_table(edit rng: random.Rng, size: Size) -> Table {
+  others = [1, 2, size / 10][rng.below(3)]
+  rows = List.filled_by(size, key => (if key % 2 == 0 { 0 } else { 1 + key / 2 % others }, key))
+  weights = rows.map(_ => 1 + rng.below(3))
+  var table = Table.new(weights.sum() + rng.below(3))
+  for owner in 0..=others { table.set_owner(owner, share: table.budget) }
+  pins_in_ten = List.filled_by(others + 1, _ => [0, 0, 3, 10][rng.below(4)])
+  for (owner, key) in rows {
+    _ = table.insert(owner, key, key, weights[key])
+    if rng.below(10) < pins_in_ten[owner] { _ = table.pin(owner, key) }
+  }
+
+  for owner in 0..=others {
+    used = table.usage(owner)?.used else 0
+    share = used * (2 + rng.below(4)) / 4
+    table.set_owner(owner, share, guarantee: [0, 0, min(share, used)][rng.below(3)])
+  }
+
+  table
+}
+
+// Returns the least weight for which, with all of owner 0's unpinned entries gone and the new one
+// counted, that still wouldn't fit, the owner would be over its share, and nobody would be further
+// over.
+fn lightest_hopeless(table: Table, key: Int) -> Int {
+  mine = table.usage(0) else panic("owner 0 has terms")
+  replaced = table.entry(0, key)
+  pinned = mine.pinned - if replaced is some(entry) and entry.is_pinned { entry.weight } else { 0 }
+  others = table.owners().filter(owner => owner != 0).filter_map(owner => table.usage(owner))
+  most_that_fits = table.budget - others.sum(usage => usage.used) - pinned
+  furthest_over = others.map(usage => usage.used - usage.share).max() else 0
+  max(most_that_fits + 1, mine.share - pinned + max(furthest_over, 1))
+}
+
+test "any hopeless insertion is refused after logarithmic work, and so is its preview" (seed: u32) {
+  var rng = random.new(seed), table = drawn_table(edit rng, size: 1024)
+  for key in [-1, 0, 2, 4] {
+    for extra in [0, 1, rng.below(500)] {
+      weight = lightest_hopeless(table, key) + extra
+      steps = steps_for_each(1, _ => {
+        expect table.would_evict(0, key, weight) fails _
+        expect table.insert(0, key, 0, weight) is :refused(..)
+      })
+
+      // That's 20 for each level of a balanced tree, where a step for each of owner 0's entries
+      // would make over 500.
+      expect steps <= 200
+    }
+  }
 }
