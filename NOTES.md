@@ -1,9 +1,6 @@
 # Notes
 
 ## Open questions about the spec
-- **May a refusal be slow?** It costs as much as the evictions that it planned. An owner with 500,000
-  entries takes about 0.1 s to be refused one that's too heavy, and can repeat that while the others
-  wait. Refusing any entry that's heavier than its owner's share would stop that case at once.
 - **Is a share an amount or a proportion?** Here it's an amount of weight, as a guarantee is, and
   "furthest over" is the weight held minus the share. Shares may add up to more than the budget, so
   an owner whose share is the whole budget can evict all that isn't pinned or guaranteed.
@@ -39,3 +36,4 @@
 13. An owner with a guarantee is refused any entry that's heavier than its share.
 14. Unless its terms were changed while it held entries, what an owner can keep from eviction, by pins
     and guarantee together, is at most its share plus its guarantee.
+15. A hopeless insertion, as README.md defines it under "Speed", is refused in logarithmic time.

@@ -97,9 +97,19 @@ An insertion, or its preview, gives the first of these reasons that applies.
 
 ## Speed
 A lookup is two hash lookups. A change takes logarithmic time on average, and that again for each
-eviction that it plans, even if it's then refused. With a million entries and from 1 to 100,000
-owners, an insertion that evicts took 2 to 5 µs in an optimized build of test/million.stet. One that
-was refused after planning to evict them all took 0.3 s.
+eviction that it plans. With a million entries and from 1 to 100,000 owners, an insertion that
+evicts took 2 to 5 µs in an optimized build of test/million.stet.
+
+A hopeless insertion is refused in logarithmic time, without a plan. That's one where, with all of
+the inserter's unpinned entries gone and the new one counted, the entry still wouldn't fit, the
+inserter would be over its share, and nobody would be further over. The first five refusals in the
+table need no plan either.
+
+**An `:over_share` or `:protected` refusal can still be slow** if the inserter may take from another
+owner, but can't get enough. That's when someone else has an entry to spare, and with the inserter's
+unpinned entries gone, that owner would be further over its share than the inserter, or the inserter
+would be within its own. Such a refusal costs as much as the evictions that it planned, on every
+retry, and so does its preview. One that planned to evict a million entries took 0.3 s.
 
 ## Memory
 The map's memory follows the number of entries and owners that it has now, whatever it once held. An

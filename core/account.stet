@@ -104,6 +104,12 @@ pub fn Account.weight_of(self, key: K) -> Size {
   if @entries.get(key) is some(entry) { entry.weight } else { 0 }
 }
 
+// Returns the weight of the entries that aren't pinned, leaving out any under this key.
+pub fn Account.unpinned_apart_from(self, key: K) -> Int {
+  left_out = if @entries.get(key) is some(entry) and not entry.is_pinned { entry.weight } else { 0 }
+  @used - @pinned - left_out
+}
+
 // Says whether the pinned weight may change by this much. New terms can leave it over the share,
 // and then it may still stay as it is, or fall.
 pub fn Account.may_add_to_pins(self, growth: Int) -> Bool { growth <= max(@share - @pinned, 0) }

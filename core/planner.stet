@@ -55,6 +55,14 @@ pub fn plan<Owner: Key + Copy + Owned, K: Key + Copy + Owned, V: Owned>(
   wanted = inserter.used - inserter.weight_of(request.key) + request.weight
   var draft = Draft<Owner, K> {}, rivals = standings.rivals_of(request.owner)
   var rival = rivals.pop()
+
+  // If all that the inserter can give isn't enough, and even then it couldn't take from the first
+  // rival, the loop would only go through its entries to get stuck at the end.
+  own_weight = inserter.unpinned_apart_from(request.key)
+  may_ever_take =
+    rival is some(leader) and may_take(inserter, wanted - own_weight, false, -leader.standing.spare)
+  if own_weight < shortfall and not may_ever_take { fail reason_for_refusing(rival) }
+
   while draft.freed < shortfall {
     decreases max(shortfall - draft.freed, 0)
     invariant is_allowed(accounts, request, draft.victims)
@@ -81,7 +89,7 @@ pub fn plan<Owner: Key + Copy + Owned, K: Key + Copy + Owned, V: Owned>(
     }
 
     candidate = own else {
-      reason = if rival is none { Refusal.protected } else { Refusal.over_share }
+      reason = reason_for_refusing(rival)
       proof nothing_may_go(insertion, draft, rival, reason)
       proof stuck_never_fits(insertion, draft.victims, reason)
       fail reason
@@ -93,6 +101,11 @@ pub fn plan<Owner: Key + Copy + Owned, K: Key + Copy + Owned, V: Owned>(
   }
 
   take draft.victims
+}
+
+// `rival` is the first that still has something to give when the plan can go no further.
+fn reason_for_refusing<Owner: Owned>(rival: Rival<Owner>?) -> Refusal {
+  if rival is none { :protected } else { :over_share }
 }
 
 // Takes an entry from the first of the rivals, and returns the one that's first after that.

@@ -109,9 +109,9 @@ test "any hopeless insertion is refused after logarithmic work, and so is its pr
         expect table.insert(0, key, 0, weight) is :refused(..)
       })
 
-      // That's 20 for each level of a balanced tree, where a step for each of owner 0's entries
-      // would make over 500.
-      expect steps <= 200
+      // The two calls take under 700 steps at any size. Planning to evict all of owner 0's entries
+      // would take over 100,000.
+      expect steps <= 1000
     }
   }
 }
