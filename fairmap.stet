@@ -13,7 +13,9 @@ import ./core/memory { shrink_if_sparse }
 import ./core/planner {
   Request, Victim, are_current, are_evictable, is_allowed, never_tie, taken_from, weight_of,
 }
-import ./core/rules { Insertion, none_jumped_the_queue, stuck_has_no_giver }
+import ./core/rules {
+  Insertion, losses_add_up, none_jumped_the_queue, stuck_has_no_giver, stuck_leaves_little,
+}
 import ./core/standings { Standings }
 import ./core/queue
 
@@ -557,13 +559,21 @@ spec fn FairMap.has_terms_of(self, was: FairMap<Owner, K, V>) -> Bool {
   }
 }
 
+// An entry's weight if it's there and pinned, and otherwise 0.
+spec fn FairMap.pinned_at(self, owner: Owner, key: K) -> Int {
+  if @entry(owner, key) is some(entry) and entry.is_pinned { entry.weight } else { 0 }
+}
+
 // Whether nothing has changed but one entry, and the totals that include its weight.
 spec fn FairMap.differs_only_at(self, was: FairMap<Owner, K, V>, owner: Owner, key: K) -> Bool {
   growth = (@entry(owner, key)?.weight else 0) - (was.entry(owner, key)?.weight else 0)
+  pinned_growth = @pinned_at(owner, key) - was.pinned_at(owner, key)
   @has_terms_of(was)
     and @used == was.used + growth
     and (every other: Owner {
       @used_by(other) == was.used_by(other) + (if other == owner { growth } else { 0 })
+        and @pinned_by(other)
+          == was.pinned_by(other) + (if other == owner { pinned_growth } else { 0 })
     })
     and every other: Owner {
       every other_key: K {
@@ -631,6 +641,7 @@ spec fn FairMap.has_evicted(
     and @used == was.used - weight_of(victims)
     and (every owner: Owner {
       @used_by(owner) == was.used_by(owner) - taken_from(victims, owner)
+        and @pinned_by(owner) == was.pinned_by(owner)
     })
     and every owner: Owner {
       every key: K {

@@ -115,6 +115,33 @@ internal fn locks_nobody_out<Owner: Key + Copy + Owned, K: Key + Copy + Owned, V
     } by {
       stuck_has_no_giver(insertion, taken, reason, giver)
     }
+
+    prove every taken: List<Victim<Owner, K>> {
+      if insertion.is_stuck(taken, reason) and was.excess(owner) + weight <= 0 {
+        was.reclaimable() < needed
+      }
+    } by {
+      pairs = was.accounts.entry_list()
+      prove every pair in pairs {
+        was.reclaimable_from(pair.key) <= taken_from(taken, pair.key)
+      } by {
+        prove taken_from(taken, pair.key) >= 0
+        if pair.key != owner and was.is_within_limits(pair.key) {
+          prove identical(was.accounts.get(pair.key), some(pair.value))
+          prove every kept_key, entry in pair.value.entries {
+            pair.value.guarantee == 0 or entry.weight <= pair.value.share
+          } by {
+            prove identical(was.entry(pair.key, kept_key), some(entry))
+          }
+
+          prove insertion.excess([], owner) <= 0
+          stuck_leaves_little(insertion, taken, reason, pair.key, pair.value)
+        }
+      }
+
+      sum_le(pairs, pair => was.reclaimable_from(pair.key), pair => taken_from(taken, pair.key))
+      losses_add_up(was.accounts, taken)
+    }
   }
 
   false
@@ -137,10 +164,12 @@ spec fn FairMap.unpinned_weight(self, owner: Owner) -> Int {
   if @accounts.get(owner) is some(account) { account.unpinned_weight() } else { 0 }
 }
 
-// What the owners that are within their limits hold beyond their shares and guarantees, in all.
+// What an owner holds beyond its share and its guarantee, if it's within its limits.
+spec fn FairMap.reclaimable_from(self, owner: Owner) -> Int {
+  beyond = @excess(owner) - (@usage(owner)?.guarantee else 0)
+  if @is_within_limits(owner) { max(beyond, 0) } else { 0 }
+}
+
 spec fn FairMap.reclaimable(self) -> Int {
-  @accounts.entry_list().sum(pair => {
-    beyond = pair.value.used - pair.value.share - pair.value.guarantee
-    if @is_within_limits(pair.key) { max(beyond, 0) } else { 0 }
-  })
+  @accounts.entry_list().sum(pair => @reclaimable_from(pair.key))
 }

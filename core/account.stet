@@ -106,6 +106,8 @@ pub fn Account.weight_of(self, key: K) -> Size {
 
 // Returns the weight of the entries that aren't pinned, leaving out any under this key.
 pub fn Account.unpinned_apart_from(self, key: K) -> Int {
+  claim result == @weight_to_give(key)
+
   left_out = if @entries.get(key) is some(entry) and not entry.is_pinned { entry.weight } else { 0 }
   @used - @pinned - left_out
 }
@@ -144,6 +146,13 @@ pub spec fn Account.pinned_weight(self) -> Int {
 
 pub spec fn Account.unpinned_weight(self) -> Int {
   @entries.entry_list().sum(pair => if pair.value.is_pinned { 0 } else { pair.value.weight })
+}
+
+// The weight that an owner could give up to store an entry under this key.
+pub spec fn Account.weight_to_give(self, key: K) -> Int {
+  @entries.entry_list().sum(pair => {
+    if pair.value.is_pinned or pair.key == key { 0 } else { pair.value.weight }
+  })
 }
 
 // Whether a candidate stands for an entry that's there, and that isn't pinned.

@@ -5,7 +5,7 @@ part proofs/planner
 
 import ./account { Account, describes }
 import ./queue { Candidate, Rank, Weight, qualifies }
-import ./rules { Insertion, stuck_never_fits }
+import ./rules { Insertion, hopeless_gets_stuck, stuck_never_fits }
 import ./standings { Rival, Rivals, Standing, Standings }
 
 pub type Refusal =
@@ -61,7 +61,13 @@ pub fn plan<Owner: Key + Copy + Owned, K: Key + Copy + Owned, V: Owned>(
   own_weight = inserter.unpinned_apart_from(request.key)
   may_ever_take =
     rival is some(leader) and may_take(inserter, wanted - own_weight, false, -leader.standing.spare)
-  if own_weight < shortfall and not may_ever_take { fail reason_for_refusing(rival) }
+  if own_weight < shortfall and not may_ever_take {
+    reason = reason_for_refusing(rival)
+    proof first_rival_leads(insertion, draft, rival, rivals)
+    proof rival_could_give(insertion, draft, rival)
+    proof hopeless_gets_stuck(insertion, [], reason)
+    fail reason
+  }
 
   while draft.freed < shortfall {
     decreases max(shortfall - draft.freed, 0)

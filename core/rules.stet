@@ -5,7 +5,7 @@
 part proofs/rules
 
 import ./account { Account, Entry, as_candidate, describes }
-import ./planner { Refusal, Request, Victim, taken_from, weight_of }
+import ./planner { Refusal, Request, Victim, are_evictable, taken_from, weight_of }
 
 // An insertion that needs `shortfall` more than the idle space. In each method, `taken` is the
 // entries that have been chosen so far.

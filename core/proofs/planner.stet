@@ -185,6 +185,24 @@ proof fn nothing_may_go<Owner: Key + Copy + Owned, K: Key + Copy + Owned, V: Own
 
   claim insertion.is_stuck(draft.victims, reason)
 
+  rival_could_give(insertion, draft, rival)
+}
+
+proof fn rival_could_give<Owner: Key + Copy + Owned, K: Key + Copy + Owned, V: Owned>(
+  insertion: Insertion<Owner, K, V>,
+  draft: Draft<Owner, K>,
+  rival: Rival<Owner>?,
+) {
+  require if rival is some(first) {
+    first.owner != insertion.request.owner and is_standing(first, insertion.accounts, draft.losses)
+  }
+
+  claim if rival is some(first) {
+    any victim: Victim<Owner, K> {
+      victim.owner == first.owner and insertion.is_unprotected(draft.victims, victim)
+    }
+  }
+
   if rival is some(first) {
     account = insertion.accounts[first.owner]
     loss = loss_in(draft.losses, first.owner)
