@@ -82,8 +82,6 @@ pub proof fn hopeless_gets_stuck<Owner: Key + Copy + Owned, K: Key + Copy + Owne
     pair => weight_if_taken(taken, owner, pair),
     pair => if pair.value.is_pinned or pair.key == key { 0 } else { pair.value.weight },
   )
-  prove weight_of(taken) == taken_from(taken, owner)
-  prove every other: Owner { other == owner or taken_from(taken, other) == 0 }
   prove every victim: Victim<Owner, K> {
     if victim.owner != owner {
       insertion.is_unprotected(taken, victim) == insertion.is_unprotected([], victim)
@@ -100,8 +98,6 @@ pub proof fn hopeless_gets_stuck<Owner: Key + Copy + Owned, K: Key + Copy + Owne
       prove any pair in pairs { other.candidate == as_candidate(pair.key, pair.value) }
     }
 
-    prove insertion.is_next(taken, victim)
-    prove (taken + [victim])[..taken.size] == taken
     hopeless_gets_stuck(insertion, taken + [victim], reason)
   } else {
     prove every victim: Victim<Owner, K> {
@@ -110,7 +106,6 @@ pub proof fn hopeless_gets_stuck<Owner: Key + Copy + Owned, K: Key + Copy + Owne
 
     // `gets_stuck` only goes over lists that could exist, so this one mustn't be too long.
     pigeonhole(taken, victim => victim.candidate.key, account.entries.keys())
-    prove insertion.is_stuck(taken, reason)
     stuck_never_fits(insertion, taken, reason)
   }
 }
@@ -307,8 +302,6 @@ pub proof fn losses_add_up<Owner: Key + Copy + Owned, K: Key + Copy + Owned, V: 
         pair => taken_from(taken, pair.key),
         pair => taken_from(earlier, pair.key),
       )
-    } else {
-      sum_same(pairs, pair => taken_from(taken, pair.key), pair => taken_from(earlier, pair.key))
     }
   }
 }
