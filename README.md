@@ -34,7 +34,7 @@ replace another's entry by using the same key. Values needn't be copyable.
 
 | Call | What it does |
 |-|-|
-| `set_owner(owner, share, guarantee = 0)` | Adds an owner or changes its terms, and evicts nothing. It fails if the guarantee is over the share, or if the guarantees would add up to more than the budget. The shares may. |
+| `set_owner(owner, share, guarantee = 0)` | Adds an owner or changes its terms, and evicts and unpins nothing. It fails if the guarantee is over the share, or if the guarantees would add up to more than the budget. The shares may. |
 | `insert(owner, key, value, weight, importance = 0)` | Returns `:stored(evicted, replaced)` or `:refused(reason, value)`. `replaced` is the entry that had this key, if any. If that was pinned, so is the new one. |
 | `would_evict(owner, key, weight)` | Returns the owners and keys that `insert` would evict, or fails with its reason. It changes nothing. |
 | `get(owner, key)` | Returns the value, which you can change in place. Its weight stays as it was, so insert it again if it grows. |
@@ -61,8 +61,8 @@ The inserter is counted as if it already held the new entry.
 3. **An inserter that's over its share only takes from owners that are further over.**
 4. **An inserter that's within its guarantee gives last,** when nobody else can.
 
-The plan follows that order, and doesn't search for the best fit. So it can free more than is needed,
-or refuse an entry that some other choice of evictions would have fitted.
+The plan follows that order, doesn't search for the best fit, and puts nothing back. So it can free
+more than is needed, or refuse an entry that some other choice of evictions would have fitted.
 
 ## What an owner can keep
 Two limits stop an owner from keeping the space that it has borrowed. They apply even in idle space.
@@ -131,9 +131,10 @@ key, which is stored twice.
 **An insertion follows the four rules above** (fairmap.stet, with the rules in core/rules.stet).
 - It evicts just the entries that the rules choose, in their order, and stops as soon as its entry
   fits. That includes how ties are broken.
-- If its owner is known and its weight is from 1 to the budget, an entry is stored whenever the rules
-  can make room for it. One that fits in idle space evicts nothing.
-- A refusal's reason is true, as the table above words it.
+- If none of the first five refusals applies, an entry is stored whenever the rules can make room for
+  it. One that fits in idle space evicts nothing.
+- A refusal's reason is the first that's true, as the table above words it. A hopeless insertion gets
+  the reason that planning it would have given.
 - `would_evict` names just what the same insertion would then evict, in order, or gives its reason.
 - The ranking of owners that a plan starts from always matches what they hold.
 
@@ -143,9 +144,19 @@ key, which is stored twice.
   no heavier.
 - You lose nothing to someone else's insertion if a third owner stays further over its share than you
   were, and still has an unpinned entry that its guarantee doesn't need.
-- An entry under a new key is stored if idle space and your own unpinned entries can cover it.
+- An entry under a new key is stored if idle space and your own unpinned entries can cover it, unless
+  one of the first five refusals applies.
 - If it leaves you within your share, it's also stored if idle space and the unpinned entries of one
   owner with no guarantee can cover it.
+
+**No owner keeps what it has borrowed** (fairmap.stet and fairness.stet).
+- No call raises an owner's pinned weight above its share. `pin` fails just when it would, and then
+  changes nothing.
+- An owner that holds nothing when its terms are set is within both limits, and only new terms can
+  take it over one.
+- What the owners that are within the limits hold beyond their shares and guarantees can all be taken
+  back. An entry under a new key is stored if that and idle space can cover it, it leaves you within
+  your share, and none of the first five refusals applies.
 
 **Every call ends, and none panics,** whatever its arguments (proved.stet), unless one of these runs out:
 - Memory or the stack. The package only recurses down an owner's queue, which is proved to be a
@@ -166,7 +177,8 @@ key, which is stored twice.
   every call's answer with the list's. Its maps have budgets from 0 to 2^56, up to 3,000 owners or
   hundreds of entries for each, and Int or mixed types.
 - That a map of a million entries works. test/million.stet runs one and prints its times.
-- That a change's work grows logarithmically (tests/speed.tests). Nothing fails if every call gets
-  slower by the same factor.
+- That a change's work grows logarithmically, and that a hopeless insertion is refused in a few steps
+  (tests/speed.tests). Nothing fails if every change gets slower by the same factor.
+- That lighter entries narrow what an owner can keep (tests/takeover.tests).
 - That memory follows what the map holds now (tests/memory.tests).
 - The wording of the refusals and errors.

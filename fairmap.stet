@@ -86,7 +86,7 @@ pub fn FairMap.new(budget: Size) -> FairMap<Owner, K, V> {
 }
 
 // Adds an owner, or changes its terms. Both numbers are amounts of weight. The shares may add up to
-// more than the budget, but the guarantees may not. This never evicts anything.
+// more than the budget, but the guarantees may not. This never evicts or unpins anything.
 pub fn FairMap.set_owner(edit self, owner: Owner, share: Size, guarantee: Size = 0)
     fails TermsError {
   claim fails
@@ -148,7 +148,8 @@ pub fn FairMap.remove_owner(edit self, owner: Owner) -> Map<K, Entry<V>>? {
 
 // Stores a value, in place of any that the owner has under this key, and evicts others if it needs
 // their space. Of an owner's entries, those with the lowest importance go first. If the entry that
-// it replaces was pinned, so is the new one.
+// it replaces was pinned, so is the new one. Even in idle space, an owner with a guarantee can't
+// store an entry that's heavier than its share, and no owner can raise its pins above its share.
 pub fn FairMap.insert(
   edit self,
   owner: Owner,
