@@ -13,7 +13,8 @@ None.
 7. Idle space is free to use, within rules 12 and 13. When room has to be made, it comes from the
    owner furthest over its share, least important entry first.
 8. An insertion stops evicting once its entry fits. It's refused only if that order can't fit the entry,
-   its owner or weight is invalid, or rule 12 or 13 forbids it. It gives the first reason that's true.
+   its owner, weight, lifetime or idle limit is invalid, or rule 12 or 13 forbids it. It gives the first
+   reason that's true.
 9. A preview says just what the insertion would do.
 10. Every call ends, and no arguments make one panic.
 11. The map's memory is bounded by the entries and owners that it has now, whatever it once held.
@@ -22,9 +23,19 @@ None.
 14. Unless its terms were changed while it held entries, what an owner can keep from eviction, by pins
     and guarantee together, is at most its share plus its guarantee.
 15. A hopeless insertion, as README.md defines it under "Speed", is refused in logarithmic time.
+16. After every call, no unpinned entry has a deadline at or before `now`, whatever its owner's guarantee.
+17. Nothing expires before its deadline or while it's pinned, and time never goes back.
+18. Every entry that expires is handed back, once, and expiry changes no other entry.
+19. Only touching, renewing or replacing an entry moves its deadline, and a touch never extends its lifetime.
+20. `advance` takes logarithmic time, and that again for each entry that it hands back, however many
+    owners or overdue entries there are. `touch`, `renew` and `next_deadline` are logarithmic too.
 
 ## Other rules
 - A share is an amount of weight, and not a proportion. An owner whose share is the whole budget can
   evict all that isn't pinned or guaranteed.
 - Importance only orders the entries that one owner already has. A new entry isn't refused for being
   less important than those that it evicts.
+- A renewal isn't a touch, so it doesn't change an entry's turn among those with the same deadline.
+- Pinning an overdue entry again, or setting its importance, returns true and leaves it overdue. It
+  also stays overdue if its replacement is refused.
+- Unpinning an entry that isn't pinned is an ordinary unpin.
