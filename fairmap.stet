@@ -8,7 +8,10 @@ must only panic explicitly
 
 part fairness
 
-import ./core/account as accounting { Account, arrival_of, as_candidate, counter_is_full }
+import ./core/account as accounting {
+  Account, arrival_of, as_candidate, counter_is_full, limits_of,
+}
+import ./core/deadlines { Limits, are_positive, earlier, end_of, has_bad_limit }
 import ./core/memory { shrink_if_sparse }
 import ./core/planner {
   Request, Victim, are_current, are_evictable, is_allowed, never_tie, taken_from, weight_of,
@@ -22,7 +25,7 @@ import ./core/queue
 // The weight of a stored entry, which is at least 1.
 pub type Weight = queue.Weight
 
-// A value, with its weight, its importance and whether it's pinned.
+// A value, with its weight, its importance, whether it's pinned, and any deadline.
 pub type Entry<V: Owned> = accounting.Entry<V>
 
 // An owner's terms, the weight of its entries, and how much of that is pinned.
@@ -61,11 +64,13 @@ pub type FairMap<Owner: Key + Copy + Owned, K: Key + Copy + Owned, V: Owned> {
   pub readonly budget: Size,
   pub readonly used: Size = 0,        // The weight of all the entries.
   pub readonly guaranteed: Size = 0,  // The sum of all the guarantees.
+  pub readonly now: Int = 0,          // The time, in the caller's unit.
   accounts: Map<Owner, Account<K, V>> = Map(),
   standings: Standings<Owner> = Standings.new(),
   joins: Int = 0,
   peak_accounts: Size = 0,
 }
+  claim @now >= 0
   claim @used <= @budget
   claim @used == @accounts.entry_list().sum(pair => pair.value.used)
   claim @guaranteed <= @budget
@@ -150,6 +155,9 @@ pub fn FairMap.remove_owner(edit self, owner: Owner) -> Map<K, Entry<V>>? {
 // their space. Of an owner's entries, those with the lowest importance go first. If the entry that
 // it replaces was pinned, so is the new one. Even in idle space, an owner with a guarantee can't
 // store an entry that's heavier than its share, and no owner can raise its pins above its share.
+//
+// The entry expires when its `lifetime` ends, or once it has gone untouched for `idle`. It takes
+// neither limit from an entry that it replaces.
 pub fn FairMap.insert(
   edit self,
   owner: Owner,
@@ -157,8 +165,11 @@ pub fn FairMap.insert(
   take value: V,
   weight: Int,
   importance: Int = 0,
+  lifetime: Int? = none,
+  idle: Int? = none,
 ) -> Outcome<Owner, K, V> {
   spec was = old self
+  spec has_good_limits = not has_bad_limit(lifetime, idle)
 
   // A refusal changes nothing, and hands the value back.
   claim if result is :refused(_, returned) {
@@ -166,15 +177,22 @@ pub fn FairMap.insert(
   }
 
   // A refusal's reason is the first that's true.
-  claim if result is :refused(reason, _) { was.justifies(reason, owner, key, weight) }
+  claim if result is :refused(reason, _) {
+    was.justifies(reason, owner, key, weight, has_good_limits)
+  }
+
+  claim if result is :stored(..) { has_good_limits }
 
   // An entry is stored whenever the rules can make room for it.
-  claim if was.insertion(owner, key, weight) is some(insertion) and insertion.can_fit() {
+  claim if has_good_limits
+      and was.insertion(owner, key, weight) is some(insertion)
+      and insertion.can_fit() {
     result is :stored(..)
   }
 
   // An entry that fits in idle space is stored, and evicts nothing, if its owner's terms allow it.
-  claim if was.admits(owner, key, weight)
+  claim if has_good_limits
+      and was.admits(owner, key, weight)
       and weight <= was.budget - was.used + (was.entry(owner, key)?.weight else 0) {
     result is :stored(evicted, _) and evicted.size == 0
   }
@@ -187,10 +205,10 @@ pub fn FairMap.insert(
 
   // A preview would have named just these entries, or given the same reason.
   claim match result {
-    :stored(evicted, _) =>
-      was.would_evict(owner, key, weight) == evicted.map(gone => (gone.owner, gone.key))
+    :stored(evicted, _) => was.would_evict(owner, key, weight, lifetime, idle)
+      == evicted.map(gone => (gone.owner, gone.key))
     :refused(reason, _) =>
-      was.would_evict(owner, key, weight) fails previewed and previewed == reason
+      was.would_evict(owner, key, weight, lifetime, idle) fails previewed and previewed == reason
   }
 
   // The new entry is in the map, and the one that it replaced is handed back.
@@ -201,6 +219,7 @@ pub fn FairMap.insert(
       and entry.weight == weight
       and entry.importance == importance
       and entry.is_pinned == (replaced?.is_pinned else false)
+      and has_limits(entry, @now, lifetime, idle)
   }
 
   // Of its owner's entries that are as important, the new one will go last.
@@ -252,28 +271,48 @@ pub fn FairMap.insert(
 
   claim @has_terms_of(was)
 
-  victims = @plan(owner, key, weight) catch reason { return :refused(reason, value) }
+  victims = @plan(owner, key, weight, lifetime, idle) catch reason {
+    return :refused(reason, value)
+  }
+
   evicted = @evict(victims)
   replaced = @remove(owner, key)
 
-  @add(owner, key, value, weight, importance, replaced?.is_pinned else false)
+  limits = Limits.new(@now, lifetime, idle)
+  @add(owner, key, value, weight, importance, replaced?.is_pinned else false, limits)
   :stored(evicted, replaced)
 }
 
 // Returns the owner and key of each entry that this insertion would evict, or fails with the reason
 // that it would be refused. It changes nothing.
-pub fn FairMap.would_evict(self, owner: Owner, key: K, weight: Int) -> List<(Owner, K)>
-    fails Refusal {
+pub fn FairMap.would_evict(
+  self,
+  owner: Owner,
+  key: K,
+  weight: Int,
+  lifetime: Int? = none,
+  idle: Int? = none,
+) -> List<(Owner, K)> fails Refusal {
   // One of insert's claims calls this, and would say nothing where it didn't return.
   claim never panics except ["deep recursion"]
   claim terminates
 
-  @plan(owner, key, weight).map(victim => (victim.owner, victim.candidate.key))
+  @plan(owner, key, weight, lifetime, idle).map(victim => (victim.owner, victim.candidate.key))
 }
 
-fn FairMap.plan(self, owner: Owner, key: K, weight: Int) -> List<Victim<Owner, K>> fails Refusal {
+fn FairMap.plan(
+  self,
+  owner: Owner,
+  key: K,
+  weight: Int,
+  lifetime: Int?,
+  idle: Int?,
+) -> List<Victim<Owner, K>> fails Refusal {
+  spec has_good_limits = not has_bad_limit(lifetime, idle)
+
   claim if succeeds {
     0 < weight <= @budget
+      and has_good_limits
       and @accounts.get(owner) is some(account)
       and @used - weight_of(result) - account.weight_of(key) + weight <= @budget
       and is_allowed(@accounts, Request { owner, key, weight }, result)
@@ -281,13 +320,18 @@ fn FairMap.plan(self, owner: Owner, key: K, weight: Int) -> List<Victim<Owner, K
       and insertion.makes_room(result)
   }
 
-  claim if fails reason { @justifies(reason, owner, key, weight) }
-  claim if @insertion(owner, key, weight) is some(insertion) and insertion.can_fit() { succeeds }
+  claim if fails reason { @justifies(reason, owner, key, weight, has_good_limits) }
+  claim if has_good_limits
+      and @insertion(owner, key, weight) is some(insertion)
+      and insertion.can_fit() {
+    succeeds
+  }
 
   account = @accounts.get(owner) else fail :unknown_owner
 
   // Entries that weighed nothing could fill memory without ever filling the budget.
   if weight <= 0 { fail :weight_not_positive }
+  if not are_positive(lifetime, idle) { fail :lifetime_not_positive }
   if weight > @budget { fail :heavier_than_budget }
 
   // Entries go whole, so even a guarantee of 1 could protect all of this one.
@@ -326,6 +370,7 @@ fn FairMap.add(
   weight: Weight,
   importance: Int,
   is_pinned: Bool,
+  limits: Limits,
 ) {
   proved require @accounts.has(owner) and @entry(owner, key) is none and @used + weight <= @budget
   claim @entry(owner, key) is some(entry)
@@ -333,11 +378,13 @@ fn FairMap.add(
     and entry.weight == weight
     and entry.importance == importance
     and entry.is_pinned == is_pinned
+    and identical(limits_of(entry), limits)
+    and entry.deadline == limits.deadline(@now)
   claim @differs_only_at(old self, owner, key) and @is_newest(owner, key)
 
   edit account = @accounts[owner]
   was = account.standing()
-  account.add(key, value, weight, importance, is_pinned)
+  account.add(key, value, weight, importance, is_pinned, limits, @now)
   @standings.update(owner, was, account.standing())
   @used += weight
 }
@@ -479,6 +526,13 @@ spec fn FairMap.is_newest(self, owner: Owner, key: K) -> Bool {
   }
 }
 
+// Whether an entry has just these limits, both counted from `start`.
+spec fn has_limits<V: Owned>(entry: Entry<V>, start: Int, lifetime: Int?, idle: Int?) -> Bool {
+  limits_of(entry).end_of_life() == end_of(start, lifetime)
+    and limits_of(entry).idle_limit() == idle
+    and entry.deadline == earlier(end_of(start, lifetime), end_of(start, idle))
+}
+
 // Whether each owner's pinned weight is within its share, or else is no more than it was.
 spec fn FairMap.raises_no_pins_over_share(self, was: FairMap<Owner, K, V>) -> Bool {
   every owner: Owner {
@@ -530,17 +584,28 @@ spec fn FairMap.insertion(self, owner: Owner, key: K, weight: Int) -> Insertion<
 }
 
 // Whether a reason is true, and none that's checked before it is.
-spec fn FairMap.justifies(self, reason: Refusal, owner: Owner, key: K, weight: Int) -> Bool {
+spec fn FairMap.justifies(
+  self,
+  reason: Refusal,
+  owner: Owner,
+  key: K,
+  weight: Int,
+  has_good_limits: Bool,
+) -> Bool {
   match reason {
     :unknown_owner => @usage(owner) is none
     :weight_not_positive => @usage(owner) is not none and weight < 1
-    :heavier_than_budget => @usage(owner) is not none and weight > @budget
-    :heavier_than_share => weight <= @budget and @is_heavier_than_share(owner, weight)
-    :pins_over_share => weight <= @budget
+    :lifetime_not_positive => @usage(owner) is not none and weight >= 1 and not has_good_limits
+    :heavier_than_budget => @usage(owner) is not none and has_good_limits and weight > @budget
+    :heavier_than_share =>
+      has_good_limits and weight <= @budget and @is_heavier_than_share(owner, weight)
+    :pins_over_share => has_good_limits
+      and weight <= @budget
       and not @is_heavier_than_share(owner, weight)
       and @outgrows_pins(owner, key, weight)
-    :over_share | :protected =>
-      @insertion(owner, key, weight) is some(insertion) and insertion.gets_stuck(reason)
+    :over_share | :protected => has_good_limits
+      and @insertion(owner, key, weight) is some(insertion)
+      and insertion.gets_stuck(reason)
   }
 }
 
@@ -597,6 +662,8 @@ spec fn FairMap.differs_only_in_marks(
         and identical(now.value, before.value)
         and now.weight == before.weight
         and arrival_of(now) == arrival_of(before)
+        and now.deadline == before.deadline
+        and identical(limits_of(now), limits_of(before))
     } else {
       was.entry(owner, key) is none
     }

@@ -245,6 +245,7 @@ test "each refusal and error has its own message" {
   expect Refusal.all.map(reason => "{reason}") == [
     "the map has no such owner",
     "an entry has to weigh at least 1",
+    "a lifetime or an idle limit has to be at least 1",
     "the entry weighs more than the whole budget",
     "the owner has a guarantee, and the entry weighs more than its share",
     "the owner's pinned entries would weigh more than its share",

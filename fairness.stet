@@ -11,6 +11,8 @@ internal fn evicts_fairly<Owner: Key + Copy + Owned, K: Key + Copy + Owned, V: O
   take value: V,
   weight: Int,
   importance: Int,
+  lifetime: Int?,
+  idle: Int?,
 ) -> List<Evicted<Owner, K, V>> {
   spec was = old map
 
@@ -41,7 +43,8 @@ internal fn evicts_fairly<Owner: Key + Copy + Owned, K: Key + Copy + Owned, V: O
     }
   }
 
-  :stored(evicted, _) = map.insert(owner, key, value, weight, importance) else return []
+  :stored(evicted, _) =
+    map.insert(owner, key, value, weight, importance, lifetime, idle) else return []
   proof if was.insertion(owner, key, weight) is some(insertion) {
     prove every other: Owner {
       every kept_key: K {
@@ -80,9 +83,13 @@ internal fn locks_nobody_out<Owner: Key + Copy + Owned, K: Key + Copy + Owned, V
   take value: V,
   weight: Int,
   importance: Int,
+  lifetime: Int?,
+  idle: Int?,
 ) -> Bool {
   spec was = old map
-  spec is_new = was.admits(owner, key, weight) and was.entry(owner, key) is none
+  spec is_new = not has_bad_limit(lifetime, idle)
+    and was.admits(owner, key, weight)
+    and was.entry(owner, key) is none
   spec needed = weight - (was.budget - was.used)
 
   // I can always trade my own unpinned entries for a new one.
@@ -101,7 +108,8 @@ internal fn locks_nobody_out<Owner: Key + Copy + Owned, K: Key + Copy + Owned, V
   // Up to my share, I can always have what others hold beyond their shares and guarantees.
   claim if is_new and was.excess(owner) + weight <= 0 and was.reclaimable() >= needed { result }
 
-  :refused(reason, _) = map.insert(owner, key, value, weight, importance) else return true
+  :refused(reason, _) =
+    map.insert(owner, key, value, weight, importance, lifetime, idle) else return true
   proof if is_new and was.insertion(owner, key, weight) is some(insertion) {
     prove insertion.gets_stuck(reason)
     prove every taken: List<Victim<Owner, K>> {

@@ -29,8 +29,8 @@ pub type Call<Owner: Owned, K: Owned, V: Owned> =
   | new(budget: Size)
   | set_owner(owner: Owner, share: Size, guarantee: Size)
   | remove_owner(Owner)
-  | insert(owner: Owner, key: K, value: V, weight: Int, importance: Int)
-  | would_evict(owner: Owner, key: K, weight: Int)
+  | insert(owner: Owner, key: K, value: V, weight: Int, importance: Int, lifetime: Int?, idle: Int?)
+  | would_evict(owner: Owner, key: K, weight: Int, lifetime: Int?, idle: Int?)
   | remove(Owner, K)
   | pin(Owner, K)
   | unpin(Owner, K)
@@ -40,8 +40,24 @@ pub type Call<Owner: Owned, K: Owned, V: Owned> =
   | usage(Owner)
   | owners
   | keys(Owner)
-  | evicts_fairly(owner: Owner, key: K, value: V, weight: Int, importance: Int)
-  | locks_nobody_out(owner: Owner, key: K, value: V, weight: Int, importance: Int)
+  | evicts_fairly(
+    owner: Owner,
+    key: K,
+    value: V,
+    weight: Int,
+    importance: Int,
+    lifetime: Int?,
+    idle: Int?,
+  )
+  | locks_nobody_out(
+    owner: Owner,
+    key: K,
+    value: V,
+    weight: Int,
+    importance: Int,
+    lifetime: Int?,
+    idle: Int?,
+  )
 
 fn make<Owner: Key + Copy + Owned, K: Key + Copy + Owned, V: Owned>(
   edit map: FairMap<Owner, K, V>,
@@ -56,9 +72,10 @@ fn make<Owner: Key + Copy + Owned, K: Key + Copy + Owned, V: Owned>(
     :new(budget) => map = FairMap.new(budget)
     :set_owner(owner, share, guarantee) => map.set_owner(owner, share, guarantee)
     :remove_owner(owner) => _ = map.remove_owner(owner)
-    :insert(owner, key, value, weight, importance) =>
-      _ = map.insert(owner, key, value, weight, importance)
-    :would_evict(owner, key, weight) => _ = map.would_evict(owner, key, weight)
+    :insert(owner, key, value, weight, importance, lifetime, idle) =>
+      _ = map.insert(owner, key, value, weight, importance, lifetime, idle)
+    :would_evict(owner, key, weight, lifetime, idle) =>
+      _ = map.would_evict(owner, key, weight, lifetime, idle)
     :remove(owner, key) => _ = map.remove(owner, key)
     :pin(owner, key) => _ = map.pin(owner, key)
     :unpin(owner, key) => _ = map.unpin(owner, key)
@@ -71,10 +88,10 @@ fn make<Owner: Key + Copy + Owned, K: Key + Copy + Owned, V: Owned>(
     :usage(owner) => _ = map.usage(owner)
     :owners => _ = map.owners()
     :keys(owner) => _ = map.keys(owner)
-    :evicts_fairly(owner, key, value, weight, importance) =>
-      _ = fairmap.evicts_fairly(edit map, owner, key, value, weight, importance)
-    :locks_nobody_out(owner, key, value, weight, importance) =>
-      _ = fairmap.locks_nobody_out(edit map, owner, key, value, weight, importance)
+    :evicts_fairly(owner, key, value, weight, importance, lifetime, idle) =>
+      _ = fairmap.evicts_fairly(edit map, owner, key, value, weight, importance, lifetime, idle)
+    :locks_nobody_out(owner, key, value, weight, importance, lifetime, idle) =>
+      _ = fairmap.locks_nobody_out(edit map, owner, key, value, weight, importance, lifetime, idle)
   }
 }
 

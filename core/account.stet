@@ -1,5 +1,6 @@
 // One owner's part of the map.
 
+import ./deadlines { Limits, Time }
 import ./memory { shrink_if_sparse }
 import ./queue { Candidate, Queue, Rank, Weight }
 import ./standings { Standing }
@@ -10,6 +11,8 @@ pub type Entry<V: Owned> {
   pub readonly weight: Weight,
   pub readonly importance: Int,
   pub readonly is_pinned: Bool,
+  pub readonly deadline: Int?,
+  limits: Limits,
   arrival: Int,
 }
 
@@ -55,10 +58,13 @@ pub fn Account.add(
   weight: Weight,
   importance: Int,
   is_pinned: Bool,
+  limits: Limits,
+  now: Time,
 ) {
   proved require not @entries.has(key) and @used + weight <= Size.largest()
 
-  entry = Entry { value, weight, importance, is_pinned, arrival: @arrivals }
+  deadline = limits.deadline(now)
+  entry = Entry { value, weight, importance, is_pinned, deadline, limits, arrival: @arrivals }
   if is_pinned {
     @pinned += weight
   } else {
@@ -177,6 +183,8 @@ pub spec fn as_candidate<K: Key + Copy + Owned, V: Owned>(key: K, entry: Entry<V
 
 // Of an owner's entries, the older has the lower number.
 pub spec fn arrival_of<V: Owned>(entry: Entry<V>) -> Int { entry.arrival }
+
+pub spec fn limits_of<V: Owned>(entry: Entry<V>) -> Limits { entry.limits }
 
 proof fn is_queued_unless_pinned<K: Key + Copy + Owned, V: Owned>(account: Account<K, V>, key: K) {
   claim if account.entries.get(key) is some(entry) and not entry.is_pinned {

@@ -11,6 +11,7 @@ import ./standings { Rival, Rivals, Standing, Standings }
 pub type Refusal =
   | unknown_owner
   | weight_not_positive
+  | lifetime_not_positive
   | heavier_than_budget
   | heavier_than_share
   | pins_over_share
@@ -22,6 +23,7 @@ pub Refusal is Shown {
     match self {
       :unknown_owner => "the map has no such owner"
       :weight_not_positive => "an entry has to weigh at least 1"
+      :lifetime_not_positive => "a lifetime or an idle limit has to be at least 1"
       :heavier_than_budget => "the entry weighs more than the whole budget"
       :heavier_than_share => "the owner has a guarantee, and the entry weighs more than its share"
       :pins_over_share => "the owner's pinned entries would weigh more than its share"

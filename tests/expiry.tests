@@ -1,0 +1,58 @@
+// Deadlines and the clock, as a caller sees them.
+
+import fairmap { FairMap }
+
+type Cache = FairMap<Text, Text, Text>
+
+const largest = Int.max_value()
+
+fn ann_and_bob() -> Cache {
+  var cache = Cache.new(100)
+  for owner in ["ann", "bob"] { cache.set_owner(owner, share: 50) }
+  cache
+}
+
+// Stores an entry whose value is its key, in idle space.
+fn put(
+  edit cache: Cache,
+  key: Str,
+  lifetime: Int? = none,
+  idle: Int? = none,
+  weight: Int = 10,
+  owner: Str = "ann",
+) {
+  expect cache.insert(owner, key, key, weight, importance: 0, lifetime, idle) is :stored([], _)
+}
+
+fn deadline_of(cache: Cache, key: Str) -> Int? {
+  (cache.entry("ann", key) else panic("ann has no such entry")).deadline
+}
+
+test "the deadline is whichever limit ends first, and a replacement has only its own" {
+  var cache = ann_and_bob()
+  put(edit cache, "a", lifetime: 5, idle: 8)
+  expect deadline_of(cache, "a") == 5
+  put(edit cache, "a", lifetime: 20, idle: 9)
+  expect deadline_of(cache, "a") == 9
+  put(edit cache, "a", idle: 30)
+  expect deadline_of(cache, "a") == 30
+  put(edit cache, "a", lifetime: largest)
+  expect deadline_of(cache, "a") == largest
+  put(edit cache, "a")
+  expect deadline_of(cache, "a") is none
+}
+
+test "a limit below 1 is refused, just after a weight below 1" {
+  var cache = ann_and_bob()
+  expect cache.insert("eve", "a", "apple", 1, lifetime: 0) is :refused(:unknown_owner, "apple")
+  expect cache.insert("ann", "a", "apple", 0, lifetime: 0)
+    is :refused(:weight_not_positive, "apple")
+  expect cache.would_evict("ann", "a", 0, lifetime: 0) fails :weight_not_positive
+  expect cache.insert("ann", "a", "apple", 101, idle: -1)
+    is :refused(:lifetime_not_positive, "apple")
+  expect cache.would_evict("ann", "a", 101, idle: -1) fails :lifetime_not_positive
+
+  bad = each(0, Int.min_value())
+  expect cache.would_evict("ann", "a", 1, lifetime: bad, idle: 1) fails :lifetime_not_positive
+  expect cache.would_evict("ann", "a", 1, lifetime: 1, idle: bad) fails :lifetime_not_positive
+}
