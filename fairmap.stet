@@ -11,7 +11,7 @@ part fairness
 import ./core/account as accounting {
   Account, arrival_of, as_candidate, counter_is_full, limits_of,
 }
-import ./core/deadlines { Limits, are_positive, earlier, end_of, has_bad_limit }
+import ./core/deadlines { Limits, are_positive, earlier, end_of, has_bad_limit, has_passed }
 import ./core/memory { shrink_if_sparse }
 import ./core/planner {
   Request, Victim, are_current, are_evictable, is_allowed, never_tie, taken_from, weight_of,
@@ -19,6 +19,7 @@ import ./core/planner {
 import ./core/rules {
   Insertion, losses_add_up, none_jumped_the_queue, stuck_has_no_giver, stuck_leaves_little,
 }
+import ./core/schedule { Schedule, Slot }
 import ./core/standings { Standings }
 import ./core/queue
 
@@ -52,6 +53,7 @@ PinsOverShare is Shown {
 // Why an insertion was refused. README.md explains each case.
 pub type Refusal = planner.Refusal
 
+// An entry that the map has taken out, to make room or because it expired.
 pub data Evicted<Owner: Owned, K: Owned, V: Owned> { owner: Owner, key: K, entry: Entry<V> }
 
 // What an insertion did. Either way, any value that isn't in the map afterward is handed back.
@@ -59,14 +61,18 @@ pub type Outcome<Owner: Owned, K: Owned, V: Owned> =
   | stored(evicted: List<Evicted<Owner, K, V>>, replaced: Entry<V>?)
   | refused(reason: Refusal, value: V)
 
+// What `unpin` did. An entry that was overdue expires as soon as its pin comes off.
+pub type UnpinOutcome<V: Owned> = unpinned | expired(Entry<V>) | no_such_entry
+
 // Each owner has keys of its own, so two owners that use the same key have two entries.
 pub type FairMap<Owner: Key + Copy + Owned, K: Key + Copy + Owned, V: Owned> {
   pub readonly budget: Size,
   pub readonly used: Size = 0,        // The weight of all the entries.
   pub readonly guaranteed: Size = 0,  // The sum of all the guarantees.
-  pub readonly now: Int = 0,          // The time, in the caller's unit.
+  pub readonly now: Int = 0,          // The time, in the caller's unit. Only `advance` moves it.
   accounts: Map<Owner, Account<K, V>> = Map(),
   standings: Standings<Owner> = Standings.new(),
+  schedule: Schedule<Owner> = Schedule.new(),
   joins: Int = 0,
   peak_accounts: Size = 0,
 }
@@ -80,6 +86,19 @@ pub type FairMap<Owner: Key + Copy + Owned, K: Key + Copy + Owned, V: Owned> {
   // No two owners tie in it.
   claim every _, account in @accounts { account.joined < @joins }
   claim never_tie(@accounts)
+  // The schedule lists just the owners that have an entry that could expire, by their earliest.
+  claim every slot: Slot<Owner> {
+    @schedule.has(slot)
+      == (@accounts.get(slot.item) is some(account) and account.next_due() == slot.due)
+  }
+  claim @schedule.count() <= @accounts.entry_list().count(pair => pair.value.next_due() is not none)
+  // Only a pinned entry is ever in the map at its deadline, or after it.
+  claim every _, account in @accounts {
+    every _, entry in account.entries {
+      if not entry.is_pinned and entry.deadline is some(deadline) { deadline > @now }
+    }
+  }
+  claim every pub method except [get, advance] { @now == old @now }
   claim every pub method except [get] { @raises_no_pins_over_share(old self) }
   // Only new terms can take an owner over its limits.
   claim every pub method except [get, set_owner] { @keeps_owners_within_limits(old self) }
@@ -146,6 +165,7 @@ pub fn FairMap.remove_owner(edit self, owner: Owner) -> Map<K, Entry<V>>? {
   account = try @accounts.swap_remove(owner)
   shrink_if_sparse(edit @accounts, edit @peak_accounts)
   @standings.update(owner, account.standing(), none)
+  @schedule.update(owner, account.next_due(), none)
   @used -= account.used
   @guaranteed -= account.guarantee
   account.into_entries()
@@ -373,6 +393,7 @@ fn FairMap.add(
   limits: Limits,
 ) {
   proved require @accounts.has(owner) and @entry(owner, key) is none and @used + weight <= @budget
+  proved require not has_passed(limits.deadline(@now), @now)
   claim @entry(owner, key) is some(entry)
     and identical(entry.value, old value)
     and entry.weight == weight
@@ -383,9 +404,10 @@ fn FairMap.add(
   claim @differs_only_at(old self, owner, key) and @is_newest(owner, key)
 
   edit account = @accounts[owner]
-  was = account.standing()
+  (was, was_due) = (account.standing(), account.next_due())
   account.add(key, value, weight, importance, is_pinned, limits, @now)
   @standings.update(owner, was, account.standing())
+  @schedule.update(owner, was_due, account.next_due())
   @used += weight
 }
 
@@ -395,15 +417,16 @@ pub fn FairMap.remove(edit self, owner: Owner, key: K) -> Entry<V>? {
   claim @differs_only_at(old self, owner, key)
 
   edit account = try @accounts.get(owner)
-  was = account.standing()
+  (was, was_due) = (account.standing(), account.next_due())
   entry = try account.remove(key)
   @standings.update(owner, was, account.standing())
+  @schedule.update(owner, was_due, account.next_due())
   @used -= entry.weight
   entry
 }
 
-// Keeps an entry from being evicted until it's unpinned. Returns false if there's no such entry,
-// and fails if this would raise the owner's pinned weight above its share.
+// Keeps an entry from being evicted or expiring until it's unpinned. Returns false if there's no
+// such entry, and fails if this would raise the owner's pinned weight above its share.
 pub fn FairMap.pin(edit self, owner: Owner, key: K) -> Bool fails PinsOverShare {
   spec was = old self
 
@@ -427,17 +450,29 @@ pub fn FairMap.pin(edit self, owner: Owner, key: K) -> Bool fails PinsOverShare 
   true
 }
 
-// Lets an entry be evicted again, however many times it was pinned. Returns false if there's no
-// such entry.
-pub fn FairMap.unpin(edit self, owner: Owner, key: K) -> Bool {
-  claim result == (@entry(owner, key) is not none) and @differs_only_in_marks(old self, owner, key)
+// Lets an entry be evicted or expire again, however many times it was pinned. One that's overdue is
+// removed at once, and handed back.
+pub fn FairMap.unpin(edit self, owner: Owner, key: K) -> UnpinOutcome<V> {
+  spec was = old self
+
+  claim (result is :no_such_entry) == (was.entry(owner, key) is none)
+  claim (result is :expired(_)) == was.is_overdue(owner, key)
+  claim if result is :expired(gone) {
+    identical(some(gone), was.entry(owner, key))
+      and @entry(owner, key) is none
+      and @differs_only_at(was, owner, key)
+  } else {
+    @differs_only_in_marks(was, owner, key)
+  }
+
   claim if @entry(owner, key) is some(now) {
     not now.is_pinned and now.importance == (old self).entry(owner, key)?.importance
   }
 
-  entry = @entry(owner, key) else return false
+  entry = @entry(owner, key) else return :no_such_entry
+  if has_passed(entry.deadline, @now) { return :expired(@remove(owner, key) else never) }
   @mark(owner, key, entry.importance, is_pinned: false)
-  true
+  :unpinned
 }
 
 // Returns false if there's no such entry.
@@ -453,16 +488,62 @@ pub fn FairMap.set_importance(edit self, owner: Owner, key: K, importance: Int) 
 }
 
 fn FairMap.mark(edit self, owner: Owner, key: K, importance: Int, is_pinned: Bool) {
-  proved require @entry(owner, key) is not none
+  proved require @entry(owner, key) is some(entry)
+    and (is_pinned or not has_passed(entry.deadline, @now))
   claim @entry(owner, key) is some(now)
     and now.importance == importance
     and now.is_pinned == is_pinned
   claim @differs_only_in_marks(old self, owner, key)
 
   edit account = @accounts[owner]
-  was = account.standing()
+  (was, was_due) = (account.standing(), account.next_due())
   account.mark(key, importance, is_pinned)
   @standings.update(owner, was, account.standing())
+  @schedule.update(owner, was_due, account.next_due())
+}
+
+// Moves `now` forward to this time, unless it's earlier, and hands back the entries that expire.
+// The earliest deadline comes first, then the owner that was added first, and then the entry that
+// was inserted, replaced or touched longest ago.
+pub fn FairMap.advance(edit self, time: Int) -> List<Evicted<Owner, K, V>> {
+  spec was = old self
+
+  claim @now == max(was.now, time)
+
+  // What's handed back was in the map, wasn't pinned, and is listed once. Nothing else changes.
+  claim @has_evicted(was, as_victims(result), result)
+
+  // Nothing expires early.
+  claim every gone in result { gone.entry.deadline is some(deadline) and deadline <= time }
+  claim was.are_in_order_of_expiry(result)
+
+  var expired = List<Evicted<Owner, K, V>>()
+  while has_passed(@next_deadline(), time) {
+    decreases @used
+
+    owner: Owner = @schedule.first_item() else never
+    key = @accounts[owner].next_to_expire() else never
+    entry = @remove(owner, key) else never
+    expired.push(Evicted { owner, key, entry })
+  }
+
+  @now = max(@now, time)
+  expired
+}
+
+// Returns the earliest deadline of any entry that isn't pinned.
+pub fn FairMap.next_deadline(self) -> Int? {
+  claim every owner: Owner {
+    every key: K {
+      if @expiry_of(owner, key) is some(deadline) { result is some(first) and first <= deadline }
+    }
+  }
+
+  claim result is none or any owner: Owner {
+    any key: K { @expiry_of(owner, key) == result }
+  }
+
+  @schedule.first_due()?.deadline
 }
 
 // Returns a value to read, or to change in place. Its weight stays as it was given.
@@ -523,6 +604,33 @@ spec fn FairMap.is_newest(self, owner: Owner, key: K) -> Bool {
     if other_key != key and @entry(owner, other_key) is some(other) {
       arrival_of(other) < arrival_of(newest)
     }
+  }
+}
+
+// When an entry will expire, if it's there and nothing changes.
+spec fn FairMap.expiry_of(self, owner: Owner, key: K) -> Int? {
+  entry = try @entry(owner, key)
+  if entry.is_pinned { none } else { entry.deadline }
+}
+
+spec fn FairMap.is_overdue(self, owner: Owner, key: K) -> Bool {
+  @entry(owner, key) is some(entry)
+    and entry.is_pinned
+    and entry.deadline is some(deadline)
+    and deadline <= @now
+}
+
+spec fn FairMap.expires_before(self, a: Evicted<Owner, K, V>, b: Evicted<Owner, K, V>) -> Bool {
+  first = a.entry.deadline else return false
+  second = b.entry.deadline else return false
+  if first != second { return first < second }
+  if a.owner != b.owner { return (@joined(a.owner) else 0) < (@joined(b.owner) else 0) }
+  arrival_of(a.entry) < arrival_of(b.entry)
+}
+
+spec fn FairMap.are_in_order_of_expiry(self, expired: [Evicted<Owner, K, V>]) -> Bool {
+  every j in 0..expired.size {
+    every i in 0..j { @expires_before(expired[i], expired[j]) }
   }
 }
 

@@ -180,7 +180,7 @@ test "a pinned entry is passed over, and gets its old place back when it's unpin
   expect cache.pin("ann", "a1")
   expect put(edit cache, "bob", "b1", 3) fails :protected
   expect put(edit cache, "bob", "b1", 1) == ["a2"]
-  expect cache.unpin("ann", "a1")
+  expect cache.unpin("ann", "a1") is :unpinned
   expect put(edit cache, "bob", "b2", 1) == ["a1"]
 }
 
@@ -214,7 +214,7 @@ test "raising an entry's importance moves it back in the queue" {
 test "an entry that isn't there can't be pinned, unpinned or reranked" {
   var cache = cache_of(2, [("ann", 2, 0)])
   owner = each("ann", "eve")
-  expect not cache.pin(owner, "a") and not cache.unpin(owner, "a")
+  expect not cache.pin(owner, "a") and cache.unpin(owner, "a") is :no_such_entry
   expect not cache.set_importance(owner, "a", 1)
 }
 
@@ -234,7 +234,7 @@ test "values that can't be copied are stored, evicted and handed back" {
   _ = pool.insert(0, 1, Connection { id: 1 }, 1)
   expect pool.pin(0, 1) and pool.set_importance(0, 1, 5)
   :refused(_, second) = pool.insert(0, 2, Connection { id: 2 }, 1) else panic("it's pinned")
-  expect pool.unpin(0, 1)
+  expect pool.unpin(0, 1) is :unpinned
   :stored(evicted, _) = pool.insert(0, 2, second, 1) else panic("there's room")
   var connections = List<Connection>()
   for gone in take evicted { connections.push(take gone.entry.value) }

@@ -35,6 +35,8 @@ pub type Call<Owner: Owned, K: Owned, V: Owned> =
   | pin(Owner, K)
   | unpin(Owner, K)
   | set_importance(Owner, K, Int)
+  | advance(Int)
+  | next_deadline
   | get(Owner, K, V)
   | entry(Owner, K)
   | usage(Owner)
@@ -80,6 +82,8 @@ fn make<Owner: Key + Copy + Owned, K: Key + Copy + Owned, V: Owned>(
     :pin(owner, key) => _ = map.pin(owner, key)
     :unpin(owner, key) => _ = map.unpin(owner, key)
     :set_importance(owner, key, importance) => _ = map.set_importance(owner, key, importance)
+    :advance(time) => _ = map.advance(time)
+    :next_deadline => _ = map.next_deadline()
     :get(owner, key, value) => {
       proof get_finds_the_entry(map, owner, key)
       if edit map.get(owner, key) is some(stored) { stored = value }

@@ -3,6 +3,7 @@
 import ./deadlines { Limits, Time }
 import ./memory { shrink_if_sparse }
 import ./queue { Candidate, Queue, Rank, Weight }
+import ./schedule { Due, Schedule, Slot }
 import ./standings { Standing }
 
 // A value, and what the map knows about it.
@@ -20,6 +21,12 @@ fn rank_of<V: Owned>(entry: Entry<V>) -> Rank {
   Rank { importance: entry.importance, arrival: entry.arrival }
 }
 
+// Returns none if the entry has no deadline, or if a pin keeps it from expiring.
+fn due_of<V: Owned>(entry: Entry<V>) -> Due? {
+  if entry.is_pinned { return none }
+  Due { deadline: try entry.deadline, turn: entry.arrival }
+}
+
 pub type Account<K: Key + Copy + Owned, V: Owned> {
   pub readonly share: Size = 0,
   pub readonly guarantee: Size = 0,
@@ -28,6 +35,7 @@ pub type Account<K: Key + Copy + Owned, V: Owned> {
   pub readonly pinned: Size = 0,  // The part of `used` that's pinned.
   pub readonly entries: Map<K, Entry<V>> = Map(),
   pub readonly queue: Queue<K> = Queue.new(),  // The entries that aren't pinned.
+  schedule: Schedule<K> = Schedule.new(),      // Those of them that have a deadline.
   arrivals: Int = 0,
   peak_entries: Size = 0,
 }
@@ -36,6 +44,10 @@ pub type Account<K: Key + Copy + Owned, V: Owned> {
   claim @pinned == @pinned_weight()
   claim every candidate: Candidate<K> { @queue.has(candidate) == describes(@entries, candidate) }
   claim @queue.count() <= @entries.entry_list().count(pair => not pair.value.is_pinned)
+  claim every slot: Slot<K> {
+    @schedule.has(slot) == (@entries.get(slot.item) is some(entry) and due_of(entry) == slot.due)
+  }
+  claim @schedule.count() <= @entries.entry_list().count(pair => due_of(pair.value) is not none)
   // No two entries have the same rank.
   claim every _, entry in @entries { entry.arrival < @arrivals }
   claim every key, entry in @entries {
@@ -71,6 +83,7 @@ pub fn Account.add(
     @queue.add(Candidate { key, rank: rank_of(entry), weight })
   }
 
+  @schedule.update(key, none, due_of(entry))
   @entries[key] = entry
   @used += weight
   @arrivals = @arrivals.checked_add(1) else counter_is_full()
@@ -81,6 +94,7 @@ pub fn Account.remove(edit self, key: K) -> Entry<V>? {
   entry = try @entries.swap_remove(key)
   shrink_if_sparse(edit @entries, edit @peak_entries)
   @queue.remove(rank_of(entry))
+  @schedule.update(key, due_of(entry), none)
   @used -= entry.weight
   if entry.is_pinned { @pinned -= entry.weight }
   entry
@@ -94,8 +108,10 @@ pub fn Account.mark(edit self, key: K, importance: Int, is_pinned: Bool) {
   edit entry = @entries[key]
   @queue.remove(rank_of(entry))
   if entry.is_pinned { @pinned -= entry.weight }
+  was_due = due_of(entry)
   entry.importance = importance
   entry.is_pinned = is_pinned
+  @schedule.update(key, was_due, due_of(entry))
   if is_pinned {
     @pinned += entry.weight
   } else {
@@ -129,6 +145,13 @@ pub fn Account.standing(self) -> Standing? {
   _ = try @queue.first(none, @used - @guarantee)
   Standing { spare: @share - @used, joined: @joined }
 }
+
+// Returns the owner's place in the map's schedule, or none if it has no entry that could expire.
+pub fn Account.next_due(self) -> Due? {
+  Due { deadline: (try @schedule.first_due()).deadline, turn: @joined }
+}
+
+pub fn Account.next_to_expire(self) -> K? { @schedule.first_item() }
 
 pub fn Account.into_entries(take self) -> Map<K, Entry<V>> { take @entries }
 

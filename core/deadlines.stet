@@ -38,6 +38,9 @@ pub fn Limits.deadline(self, last_use: Time) -> Int? {
   Int.of(min(@lifetime_end, u64(last_use) + @idle))
 }
 
+// Says whether a deadline has come.
+pub fn has_passed(deadline: Int?, now: Int) -> Bool { deadline is some(end) and end <= now }
+
 // The claims above are written in terms of these definitions.
 
 pub spec fn has_bad_limit(lifetime: Int?, idle: Int?) -> Bool {

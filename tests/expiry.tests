@@ -56,3 +56,45 @@ test "a limit below 1 is refused, just after a weight below 1" {
   expect cache.would_evict("ann", "a", 1, lifetime: bad, idle: 1) fails :lifetime_not_positive
   expect cache.would_evict("ann", "a", 1, lifetime: 1, idle: bad) fails :lifetime_not_positive
 }
+
+// Returns the keys that expired.
+fn advance(edit cache: Cache, time: Int) -> List<Text> {
+  expired = cache.advance(time)
+  for gone in expired {
+    expect gone.entry.value == gone.key and cache.get(gone.owner, gone.key) is none
+  }
+
+  expired.map(gone => gone.key)
+}
+
+test "a pin keeps an entry past its deadline, until it's unpinned" {
+  var cache = ann_and_bob()
+  put(edit cache, "a", idle: 5)
+  expect cache.pin("ann", "a") and cache.next_deadline() is none
+  expect advance(edit cache, 5).is_empty() and cache.get("ann", "a") == "a"
+  expect cache.usage("ann") is some(before) and (before.used, before.pinned) == (10, 10)
+  expect cache.unpin("ann", "a") is :expired(entry) and entry.value == "a"
+  expect cache.usage("ann") is some(after) and (after.used, after.pinned) == (0, 0)
+  expect cache.unpin("ann", "a") is :no_such_entry
+}
+
+test "a guarantee doesn't keep an entry from expiring, and its space is then idle" {
+  var cache = ann_and_bob()
+  cache.set_owner("ann", share: 50, guarantee: 50)
+  put(edit cache, "a", lifetime: 5, weight: 50)
+  expect cache.insert("bob", "b", "b", 60) is :refused(:protected, _)
+  expect advance(edit cache, 5) == ["a"] and cache.usage("ann")?.used == 0
+  put(edit cache, "b", weight: 60, owner: "bob")
+}
+
+test "a limit that would end beyond the largest integer never ends" {
+  var cache = ann_and_bob()
+  expect advance(edit cache, 1).is_empty()
+  put(edit cache, "a", lifetime: largest)
+  put(edit cache, "b", lifetime: largest - 1)
+  expect deadline_of(cache, "a") is none and deadline_of(cache, "b") == largest
+  expect advance(edit cache, largest) == ["b"]
+
+  put(edit cache, "c", lifetime: each(1, largest), idle: each(1, largest))
+  expect deadline_of(cache, "c") is none and advance(edit cache, largest).is_empty()
+}

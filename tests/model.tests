@@ -250,7 +250,8 @@ fn Pair.make_random_call(edit self, edit rng: random.Rng, scale: Scale, value: I
     }
     7..=10 => @pin(owner, key)
     11..=13 => {
-      expect @map.unpin(map_owner, map_key) == is_there
+      outcome = @map.unpin(map_owner, map_key)
+      expect if is_there { outcome is :unpinned } else { outcome is :no_such_entry }
       if edit @model.row(owner, key) is some(row) { row.is_pinned = false }
     }
     14..=15 => {

@@ -56,7 +56,7 @@ test "so do pinning, reranking and removing, with the memory that's freed on the
     var table = full_table(size, owners)
     steps_for_each(size, key => {
       owner = key % owners
-      expect table.pin(owner, key) and table.unpin(owner, key)
+      expect table.pin(owner, key) and table.unpin(owner, key) is :unpinned
       expect table.set_importance(owner, key, 1) and table.remove(owner, key) is not none
       if has_many_owners { expect table.remove_owner(owner) is not none }
     })
