@@ -502,6 +502,33 @@ fn FairMap.mark(edit self, owner: Owner, key: K, importance: Int, is_pinned: Boo
   @schedule.update(owner, was_due, account.next_due())
 }
 
+// Records a use. That restarts the entry's idle limit, though not its lifetime, and makes it the
+// last to be evicted of its owner's equally important ones. Returns false, and changes nothing, if
+// there's no such entry or it's overdue.
+pub fn FairMap.touch(edit self, owner: Owner, key: K) -> Bool {
+  spec was = old self
+
+  claim result == (was.entry(owner, key) is not none and not was.is_overdue(owner, key))
+  claim result or identical(self, was)
+  claim @differs_only_in_timing(was, owner, key)
+  claim if result { @is_newest(owner, key) and not @is_overdue(owner, key) }
+  claim if result and was.entry(owner, key) is some(before) {
+    @entry(owner, key) is some(after)
+      and identical(limits_of(after), limits_of(before))
+      and after.deadline
+        == earlier(limits_of(before).end_of_life(), end_of(@now, limits_of(before).idle_limit()))
+  }
+
+  entry = @entry(owner, key) else return false
+  if has_passed(entry.deadline, @now) { return false }
+
+  edit account = @accounts[owner]
+  was_due = account.next_due()
+  account.touch(key, @now)
+  @schedule.update(owner, was_due, account.next_due())
+  true
+}
+
 // Moves `now` forward to this time, unless it's earlier, and hands back the entries that expire.
 // The earliest deadline comes first, then the owner that was added first, and then the entry that
 // was inserted, replaced or touched longest ago.
@@ -772,6 +799,25 @@ spec fn FairMap.differs_only_in_marks(
         and arrival_of(now) == arrival_of(before)
         and now.deadline == before.deadline
         and identical(limits_of(now), limits_of(before))
+    } else {
+      was.entry(owner, key) is none
+    }
+}
+
+// Whether nothing has changed but one entry's limits, deadline or age.
+spec fn FairMap.differs_only_in_timing(
+  self,
+  was: FairMap<Owner, K, V>,
+  owner: Owner,
+  key: K,
+) -> Bool {
+  @differs_only_at(was, owner, key)
+    and if @entry(owner, key) is some(after) {
+      was.entry(owner, key) is some(before)
+        and identical(after.value, before.value)
+        and after.weight == before.weight
+        and after.importance == before.importance
+        and after.is_pinned == before.is_pinned
     } else {
       was.entry(owner, key) is none
     }

@@ -35,6 +35,7 @@ pub type Call<Owner: Owned, K: Owned, V: Owned> =
   | pin(Owner, K)
   | unpin(Owner, K)
   | set_importance(Owner, K, Int)
+  | touch(Owner, K)
   | advance(Int)
   | next_deadline
   | get(Owner, K, V)
@@ -82,6 +83,7 @@ fn make<Owner: Key + Copy + Owned, K: Key + Copy + Owned, V: Owned>(
     :pin(owner, key) => _ = map.pin(owner, key)
     :unpin(owner, key) => _ = map.unpin(owner, key)
     :set_importance(owner, key, importance) => _ = map.set_importance(owner, key, importance)
+    :touch(owner, key) => _ = map.touch(owner, key)
     :advance(time) => _ = map.advance(time)
     :next_deadline => _ = map.next_deadline()
     :get(owner, key, value) => {

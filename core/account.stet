@@ -119,6 +119,14 @@ pub fn Account.mark(edit self, key: K, importance: Int, is_pinned: Bool) {
   }
 }
 
+// Makes an entry the newest, and restarts its idle limit.
+pub fn Account.touch(edit self, key: K, now: Time) {
+  proved require @entries.has(key)
+
+  entry = @remove(key) else never
+  @add(key, take entry.value, entry.weight, entry.importance, entry.is_pinned, entry.limits, now)
+}
+
 pub fn Account.value_of(self, key: K) -> edit V? { (try @entries.get(key)).value }
 
 // Returns the weight that's stored under a key, which is 0 if the key isn't in use.
@@ -157,7 +165,7 @@ pub fn Account.into_entries(take self) -> Map<K, Entry<V>> { take @entries }
 
 // It's a function of its own so that claims can allow just this panic.
 pub fn counter_is_full() -> never {
-  panic("a map can't count more than 2^63 - 1 owners or insertions")
+  panic("a map can't count more than 2^63 - 1 owners, or insertions and touches")
 }
 
 // The claims above are written in terms of these definitions.

@@ -73,6 +73,7 @@ test "a pin keeps an entry past its deadline, until it's unpinned" {
   expect cache.pin("ann", "a") and cache.next_deadline() is none
   expect advance(edit cache, 5).is_empty() and cache.get("ann", "a") == "a"
   expect cache.usage("ann") is some(before) and (before.used, before.pinned) == (10, 10)
+  expect not cache.touch("ann", "a") and deadline_of(cache, "a") == 5
   expect cache.unpin("ann", "a") is :expired(entry) and entry.value == "a"
   expect cache.usage("ann") is some(after) and (after.used, after.pinned) == (0, 0)
   expect cache.unpin("ann", "a") is :no_such_entry
@@ -97,4 +98,38 @@ test "a limit that would end beyond the largest integer never ends" {
 
   put(edit cache, "c", lifetime: each(1, largest), idle: each(1, largest))
   expect deadline_of(cache, "c") is none and advance(edit cache, largest).is_empty()
+}
+
+test "entries expire by deadline, then by owner, and then by their last use" {
+  var cache = ann_and_bob()
+  put(edit cache, "a", lifetime: 10, owner: "bob")
+  for key in ["b", "c"] { put(edit cache, key, lifetime: 10) }
+  put(edit cache, "d")
+  put(edit cache, "e", lifetime: 7, owner: "bob")
+  expect cache.touch("ann", "b") and cache.next_deadline() == 7
+  expect advance(edit cache, 6).is_empty()
+  expect cache.advance(10).map(gone => "{gone.owner}/{gone.key}")
+    == ["bob/e", "ann/c", "ann/b", "bob/a"]
+  expect cache.used == 10 and cache.next_deadline() is none
+  expect advance(edit cache, each(3, Int.min_value())).is_empty() and cache.now == 10
+}
+
+test "only a touch restarts the idle limit, and it never extends the lifetime" {
+  var cache = ann_and_bob()
+  put(edit cache, "s", lifetime: 25, idle: 10)
+  expect deadline_of(cache, "s") == 10
+  expect advance(edit cache, 9).is_empty() and cache.touch("ann", "s")
+  expect deadline_of(cache, "s") == 19
+
+  expect advance(edit cache, 12).is_empty() and cache.get("ann", "s") == "s"
+  expect cache.pin("ann", "s") and cache.unpin("ann", "s") is :unpinned
+  expect cache.set_importance("ann", "s", 1) and deadline_of(cache, "s") == 19
+
+  for time in [18, 24] {
+    expect advance(edit cache, time).is_empty() and cache.touch("ann", "s")
+    expect deadline_of(cache, "s") == 25
+  }
+
+  expect advance(edit cache, 25) == ["s"]
+  expect not cache.touch("ann", "s")
 }
