@@ -50,6 +50,13 @@ PinsOverShare is Shown {
   fn text(self) -> Text { "{Refusal.pins_over_share}" }
 }
 
+// A renewal was refused, since its lifetime or its idle limit was below 1.
+pub data LifetimeNotPositive {}
+
+LifetimeNotPositive is Shown {
+  fn text(self) -> Text { "{Refusal.lifetime_not_positive}" }
+}
+
 // Why an insertion was refused. README.md explains each case.
 pub type Refusal = planner.Refusal
 
@@ -525,6 +532,38 @@ pub fn FairMap.touch(edit self, owner: Owner, key: K) -> Bool {
   edit account = @accounts[owner]
   was_due = account.next_due()
   account.touch(key, @now)
+  @schedule.update(owner, was_due, account.next_due())
+  true
+}
+
+// Replaces both of an entry's limits, counted from now, so giving neither clears its deadline. It
+// keeps its pin, and its place in the order of eviction. Fails if a limit is below 1, and otherwise
+// returns false if there's no such entry.
+pub fn FairMap.renew(
+  edit self,
+  owner: Owner,
+  key: K,
+  lifetime: Int? = none,
+  idle: Int? = none,
+) -> Bool fails LifetimeNotPositive {
+  spec was = old self
+
+  claim fails == has_bad_limit(lifetime, idle)
+  claim if fails { identical(self, was) } else { result == (was.entry(owner, key) is not none) }
+  claim @differs_only_in_timing(was, owner, key)
+  claim if succeeds and was.entry(owner, key) is some(before) {
+    @entry(owner, key) is some(after)
+      and has_limits(after, @now, lifetime, idle)
+      and arrival_of(after) == arrival_of(before)
+      and not @is_overdue(owner, key)
+  }
+
+  if not are_positive(lifetime, idle) { fail LifetimeNotPositive {} }
+  if @entry(owner, key) is none { return false }
+
+  edit account = @accounts[owner]
+  was_due = account.next_due()
+  account.renew(key, Limits.new(@now, lifetime, idle), @now)
   @schedule.update(owner, was_due, account.next_due())
   true
 }

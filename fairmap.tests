@@ -253,6 +253,7 @@ test "each refusal and error has its own message" {
     "pins and guarantees protect the space that the entry needs",
   ]
   expect "{PinsOverShare {}}" == "the owner's pinned entries would weigh more than its share"
+  expect "{LifetimeNotPositive {}}" == "a lifetime or an idle limit has to be at least 1"
   expect TermsError.all.map(error => "{error}") == [
     "an owner's guarantee can't be more than its share",
     "the guarantees would add up to more than the budget",

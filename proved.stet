@@ -36,6 +36,7 @@ pub type Call<Owner: Owned, K: Owned, V: Owned> =
   | unpin(Owner, K)
   | set_importance(Owner, K, Int)
   | touch(Owner, K)
+  | renew(owner: Owner, key: K, lifetime: Int?, idle: Int?)
   | advance(Int)
   | next_deadline
   | get(Owner, K, V)
@@ -84,6 +85,7 @@ fn make<Owner: Key + Copy + Owned, K: Key + Copy + Owned, V: Owned>(
     :unpin(owner, key) => _ = map.unpin(owner, key)
     :set_importance(owner, key, importance) => _ = map.set_importance(owner, key, importance)
     :touch(owner, key) => _ = map.touch(owner, key)
+    :renew(owner, key, lifetime, idle) => _ = map.renew(owner, key, lifetime, idle)
     :advance(time) => _ = map.advance(time)
     :next_deadline => _ = map.next_deadline()
     :get(owner, key, value) => {

@@ -127,6 +127,17 @@ pub fn Account.touch(edit self, key: K, now: Time) {
   @add(key, take entry.value, entry.weight, entry.importance, entry.is_pinned, entry.limits, now)
 }
 
+// Replaces an entry's limits. It keeps its age.
+pub fn Account.renew(edit self, key: K, limits: Limits, now: Time) {
+  proved require @entries.has(key)
+
+  edit entry = @entries[key]
+  was_due = due_of(entry)
+  entry.limits = limits
+  entry.deadline = limits.deadline(now)
+  @schedule.update(key, was_due, due_of(entry))
+}
+
 pub fn Account.value_of(self, key: K) -> edit V? { (try @entries.get(key)).value }
 
 // Returns the weight that's stored under a key, which is 0 if the key isn't in use.

@@ -1,6 +1,6 @@
 // Deadlines and the clock, as a caller sees them.
 
-import fairmap { FairMap }
+import fairmap { FairMap, LifetimeNotPositive }
 
 type Cache = FairMap<Text, Text, Text>
 
@@ -131,5 +131,44 @@ test "only a touch restarts the idle limit, and it never extends the lifetime" {
   }
 
   expect advance(edit cache, 25) == ["s"]
-  expect not cache.touch("ann", "s")
+  expect not cache.touch("ann", "s") and not cache.renew("ann", "s", lifetime: 5)
+}
+
+test "renewing or replacing an overdue entry makes it fresh, and it's still pinned" {
+  var cache = ann_and_bob()
+  for key in ["a", "b"] {
+    put(edit cache, key, lifetime: 5)
+    expect cache.pin("ann", key)
+  }
+
+  expect advance(edit cache, 8).is_empty()
+  expect cache.renew("ann", "a", lifetime: 0) fails LifetimeNotPositive {}
+  expect deadline_of(cache, "a") == 5
+  expect cache.renew("ann", "a", lifetime: 4) and deadline_of(cache, "a") == 12
+  expect cache.insert("ann", "b", "new", 10) is :stored([], some(replaced))
+    and replaced.value == "b"
+  expect deadline_of(cache, "b") is none
+  for key in ["a", "b"] {
+    expect cache.entry("ann", key)?.is_pinned == true and cache.unpin("ann", key) is :unpinned
+  }
+
+  expect advance(edit cache, 1000) == ["a"]
+}
+
+test "a touch moves an entry in the order of eviction, and a renewal doesn't" {
+  var cache = ann_and_bob()
+  for key in ["a", "b", "c"] { put(edit cache, key, lifetime: 20, weight: 30) }
+  expect cache.touch("ann", "a") and cache.renew("ann", "b", lifetime: 50)
+  expect cache.would_evict("bob", "d", 50) == [("ann", "b"), ("ann", "c")]
+  expect cache.insert("bob", "d", "d", 50) is :stored(evicted, _)
+    and evicted.map(gone => gone.key) == ["b", "c"]
+  expect advance(edit cache, 50) == ["a"]
+}
+
+test "a renewal checks its limits first, and with neither it clears the deadline for good" {
+  var cache = ann_and_bob()
+  expect cache.renew(each("ann", "eve"), "a", idle: 0) fails LifetimeNotPositive {}
+  put(edit cache, "a", lifetime: 9, idle: 5)
+  expect cache.renew("ann", "a") and cache.next_deadline() is none
+  expect cache.touch("ann", "a") and advance(edit cache, largest).is_empty()
 }
