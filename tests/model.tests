@@ -1,14 +1,42 @@
 // Compares the package with one plain list of entries, which is searched from the start for every
 // decision. The model follows the rules in README.md, and shares no code with the package.
 
-import fairmap { FairMap, PinsOverShare, Refusal, Usage }
+import fairmap { FairMap, LifetimeNotPositive, PinsOverShare, Refusal, Usage }
 import random
 
-data Row { owner: Int, key: Int, value: Int, weight: Int, importance: Int, is_pinned: Bool }
+data Row {
+  owner: Int,
+  key: Int,
+  value: Int,
+  weight: Int,
+  importance: Int,
+  is_pinned: Bool,
+  deadline: Int? = none,
+}
+
 data Terms { owner: Int, share: Size, guarantee: Size }
 
+// What the call at the time `given_at` asked for.
+data Limits { given_at: Int = 0, lifetime: Int? = none, idle: Int? = none }
+
+fn Limits.are_invalid(self) -> Bool {
+  [@lifetime, @idle].any(limit => limit is some(span) and span < 1)
+}
+
+fn Limits.deadline(self, last_use: Int) -> Int? {
+  [(@given_at, @lifetime), (last_use, @idle)]
+    .filter_map(((start, limit)) => start.checked_add(try limit))
+    .min()
+}
+
 // Both lists are kept with the oldest first.
-data Model { budget: Int, terms: List<Terms> = [], rows: List<Row> = [] }
+data Model {
+  budget: Int,
+  terms: List<Terms> = [],
+  rows: List<Row> = [],
+  now: Int = 0,
+  limits: Map<(Int, Int), Limits> = Map(),  // The latest for each owner and key.
+}
 
 fn held_by(rows: [Row], owner: Int) -> Int {
   rows.filter(row => row.owner == owner).sum(row => row.weight)
@@ -17,9 +45,10 @@ fn held_by(rows: [Row], owner: Int) -> Int {
 fn pinned_by(rows: [Row], owner: Int) -> Int { held_by(rows.filter(row => row.is_pinned), owner) }
 
 // Returns what's evicted to make room for `new`.
-fn Model.insert(edit self, new: Row) -> List<Row> fails Refusal {
+fn Model.insert(edit self, new: Row, limits: Limits) -> List<Row> fails Refusal {
   mine = @terms.first_where(terms => terms.owner == new.owner) else fail :unknown_owner
   if new.weight < 1 { fail :weight_not_positive }
+  if limits.are_invalid() { fail :lifetime_not_positive }
   if new.weight > @budget { fail :heavier_than_budget }
   if mine.guarantee > 0 and new.weight > mine.share { fail :heavier_than_share }
 
@@ -37,7 +66,8 @@ fn Model.insert(edit self, new: Row) -> List<Row> fails Refusal {
     evicted.push(victim)
   }
 
-  @rows = rows + [Row { ..new, is_pinned: was_pinned }]
+  @rows = rows + [Row { ..new, is_pinned: was_pinned, deadline: limits.deadline(@now) }]
+  @limits[(new.owner, new.key)] = limits
   evicted
 }
 
@@ -77,6 +107,36 @@ fn Model.pin(edit self, owner: Int, key: Int) -> Bool fails PinsOverShare {
   edit row = @row(owner, key) else return false
   if not row.is_pinned and pinned + row.weight > mine.share { fail PinsOverShare {} }
   row.is_pinned = true
+  true
+}
+
+fn Model.remove(edit self, owner: Int, key: Int) -> Row? {
+  @rows.remove(try @rows.find_where(row => row.owner == owner and row.key == key))
+}
+
+fn Row.is_stale(self, now: Int) -> Bool { @deadline is some(deadline) and deadline <= now }
+
+fn Model.advance(edit self, time: Int) -> List<Row> {
+  if time > @now { @now = time }
+  expired = @rows.filter(row => not row.is_pinned and row.is_stale(@now))
+  @rows.retain(row => not expired.has(row))
+  expired.sorted_by(
+    row => (row.deadline else 0, @terms.find_where(terms => terms.owner == row.owner) else 0)
+  )
+}
+
+fn Model.touch(edit self, owner: Int, key: Int) -> Bool {
+  row = @row(owner, key) else return false
+  if row.is_stale(@now) { return false }
+  _ = @remove(owner, key)
+  @rows.push(Row { ..row, deadline: @limits[(owner, key)].deadline(@now) })
+  true
+}
+
+fn Model.renew(edit self, owner: Int, key: Int, limits: Limits) -> Bool {
+  edit row = @rows.first_where(each => each.owner == owner and each.key == key) else return false
+  row.deadline = limits.deadline(@now)
+  @limits[(owner, key)] = limits
   true
 }
 
@@ -136,6 +196,7 @@ fn as_row<V: Numbered>(owner: Int, key: Int, entry: fairmap.Entry<V>) -> Row {
     weight: entry.weight,
     importance: entry.importance,
     is_pinned: entry.is_pinned,
+    deadline: entry.deadline,
   }
 }
 
@@ -144,26 +205,31 @@ type Pair<Owner: Numbered + Key + Copy, K: Numbered + Key + Copy, V: Numbered> {
   map: FairMap<Owner, K, V>,
   model: Model,
   evictions: Int = 0,
+  expiries: Int = 0,
 }
 
 fn Pair.new(budget: Size) -> Pair<Owner, K, V> {
   Pair { map: FairMap.new(budget), model: Model { budget } }
 }
 
-fn Pair.insert(edit self, new: Row) {
+fn Pair.insert(edit self, new: Row, limits: Limits) {
+  (lifetime, idle) = (limits.lifetime, limits.idle)
   (owner, key) = (Owner.numbered(new.owner), K.numbered(new.key))
   earlier = copy @model.row(new.owner, new.key)
-  expected = @model.insert(new) catch reason {
-    expect @map.would_evict(owner, key, new.weight) fails previewed and previewed == reason
-    outcome = @map.insert(owner, key, V.numbered(new.value), new.weight, new.importance)
+  expected = @model.insert(new, limits) catch reason {
+    expect @map.would_evict(owner, key, new.weight, lifetime, idle) fails previewed
+      and previewed == reason
+    outcome =
+      @map.insert(owner, key, V.numbered(new.value), new.weight, new.importance, lifetime, idle)
     expect outcome is :refused(given, value) and given == reason and value.number() == new.value
     return
   }
 
-  preview = @map.would_evict(owner, key, new.weight)
+  preview = @map.would_evict(owner, key, new.weight, lifetime, idle)
   expect preview.map(each => (each.0.number(), each.1.number()))
     == expected.map(row => (row.owner, row.key))
-  outcome = @map.insert(owner, key, V.numbered(new.value), new.weight, new.importance)
+  outcome =
+    @map.insert(owner, key, V.numbered(new.value), new.weight, new.importance, lifetime, idle)
   :stored(evicted, replaced) = outcome else panic("the model stored an entry that the map refused")
   expect evicted.map(gone => as_row(gone.owner.number(), gone.key.number(), gone.entry)) == expected
   expect replaced.map(entry => as_row(new.owner, new.key, entry)) == earlier
@@ -178,6 +244,35 @@ fn Pair.pin(edit self, owner: Int, key: Int) {
   }
 
   expect @map.pin(map_owner, map_key) == is_there
+}
+
+fn Pair.unpin(edit self, owner: Int, key: Int) {
+  outcome = @map.unpin(Owner.numbered(owner), K.numbered(key))
+  if @model.row(owner, key) is some(row) and row.is_stale(@model.now) {
+    expect outcome is :expired(entry) and as_row(owner, key, entry) == @model.remove(owner, key)
+  } else if edit @model.row(owner, key) is some(row) {
+    expect outcome is :unpinned
+    row.is_pinned = false
+  } else {
+    expect outcome is :no_such_entry
+  }
+}
+
+fn Pair.advance(edit self, time: Int) {
+  expired = @map.advance(time)
+  expect expired.map(gone => as_row(gone.owner.number(), gone.key.number(), gone.entry))
+    == @model.advance(time)
+  @expiries += expired.size
+}
+
+fn Pair.renew(edit self, owner: Int, key: Int, limits: Limits) {
+  (map_owner, map_key) = (Owner.numbered(owner), K.numbered(key))
+  if limits.are_invalid() {
+    expect @map.renew(map_owner, map_key, limits.lifetime, limits.idle) fails LifetimeNotPositive {}
+  } else {
+    expect @map.renew(map_owner, map_key, limits.lifetime, limits.idle)
+      == @model.renew(owner, key, limits)
+  }
 }
 
 fn Pair.set_owner(edit self, terms: Terms) {
@@ -199,6 +294,9 @@ fn Pair.remove_owner(edit self, owner: Int) {
 }
 
 fn Pair.expect_same(self) {
+  expect @map.now == @model.now
+  expect @map.next_deadline()
+    == @model.rows.filter(row => not row.is_pinned).filter_map(row => row.deadline).min()
   expect @map.used == @model.rows.sum(row => row.weight)
   expect @map.guaranteed == @model.terms.sum(terms => terms.guarantee)
   expect @map.owners().map(owner => owner.number()).sorted()
@@ -220,7 +318,30 @@ fn Pair.expect_same(self) {
 }
 
 // The ranges that a run draws its calls from. `keys` is for each owner.
-data Scale { owners: Int, keys: Int, largest_share: Int, heaviest: Int, importances: List<Int> }
+data Scale {
+  owners: Int,
+  keys: Int,
+  largest_share: Int,
+  heaviest: Int,
+  importances: List<Int>,
+  longest_limit: Int? = none,  // With none, the run doesn't use the clock.
+}
+
+// A few are invalid, and a few end at about the largest Int.
+fn random_limit(edit rng: random.Rng, longest: Int, now: Int) -> Int? {
+  match rng.below(30) {
+    0 => [0, -1, Int.min_value()][rng.below(3)]
+    1 => Int.max_value() - max(now - rng.below(2), 0)
+    2..=11 => none
+    else => 1 + rng.below(longest)
+  }
+}
+
+fn random_limits(edit rng: random.Rng, scale: Scale, now: Int) -> Limits {
+  longest = scale.longest_limit else return Limits {}
+  lifetime = random_limit(edit rng, longest, now)
+  Limits { given_at: now, lifetime, idle: random_limit(edit rng, longest, now) }
+}
 
 // Only an owner with no guarantee may store an entry that's heavier than its share. Without enough
 // of those, a map with small shares would never fill.
@@ -239,21 +360,16 @@ fn Pair.make_random_call(edit self, edit rng: random.Rng, scale: Scale, value: I
   (map_owner, map_key) = (Owner.numbered(owner), K.numbered(key))
   importance = scale.importances[rng.below(scale.importances.size)]
   is_there = @model.row(owner, key) is not none
-  match rng.below(40) {
+  match rng.below(if scale.longest_limit is none { 40 } else { 55 }) {
     // An owner with many keys is removed less often, so that it has time to use them.
     0 => if key < 8 { @remove_owner(owner) }
     1..=4 => @set_owner(random_terms(edit rng, owner, scale))
     5..=6 => {
       expect @map.remove(map_owner, map_key).map(entry => as_row(owner, key, entry))
-        == @model.row(owner, key)
-      @model.rows.retain(row => (row.owner, row.key) != (owner, key))
+        == @model.remove(owner, key)
     }
     7..=10 => @pin(owner, key)
-    11..=13 => {
-      outcome = @map.unpin(map_owner, map_key)
-      expect if is_there { outcome is :unpinned } else { outcome is :no_such_entry }
-      if edit @model.row(owner, key) is some(row) { row.is_pinned = false }
-    }
+    11..=13 => @unpin(owner, key)
     14..=15 => {
       expect @map.set_importance(map_owner, map_key, importance) == is_there
       if edit @model.row(owner, key) is some(row) { row.importance = importance }
@@ -262,15 +378,25 @@ fn Pair.make_random_call(edit self, edit rng: random.Rng, scale: Scale, value: I
       if edit @map.get(map_owner, map_key) is some(stored) { stored = V.numbered(value) }
       if edit @model.row(owner, key) is some(row) { row.value = value }
     }
+    40..=45 => @advance(@model.now.checked_add(rng.below(5) - 1) else Int.max_value())
+    46..=51 => {
+      expect @map.touch(map_owner, map_key) == @model.touch(owner, key)
+    }
+    52..=54 => @renew(owner, key, random_limits(edit rng, scale, @model.now))
     else => {
       weight = rng.below(scale.heaviest + 1)
-      @insert(Row { owner, key, value, weight, importance, is_pinned: false })
+      limits = random_limits(edit rng, scale, @model.now)
+      @insert(Row { owner, key, value, weight, importance, is_pinned: false }, limits)
     }
   }
 }
 
 // In a small map, ties and exact fits are common.
-fn compare_small<Owner: Numbered + Key + Copy, K: Numbered + Key + Copy, V: Numbered>(seed: u32) {
+fn compare_small<Owner: Numbered + Key + Copy, K: Numbered + Key + Copy, V: Numbered>(
+  seed: u32,
+  longest_limit: Int? = none,
+  start: Int = 0,
+) {
   var rng = random.new(seed)
   (budget, owners, heaviest) = (rng.below(40), 1 + rng.below(6), 1 + rng.below(12))
   scale = Scale {
@@ -279,10 +405,12 @@ fn compare_small<Owner: Numbered + Key + Copy, K: Numbered + Key + Copy, V: Numb
     largest_share: budget / 2 + 1,
     heaviest,
     importances: [-1, 0, 1],
+    longest_limit,
   }
 
   var pair = Pair<Owner, K, V>.new(budget)
   pair.add_owners(edit rng, scale)
+  pair.advance(start)
   for value in 0..120 {
     pair.make_random_call(edit rng, scale, value)
     pair.expect_same()
@@ -295,12 +423,16 @@ test "it does so with text owners, record keys and values that can't be copied" 
   compare_small<Text, Page, Ticket>(seed)
 }
 
+test "it does so as entries expire, from time 0 or up to the largest Int" (seed: u32) {
+  compare_small<Text, Page, Ticket>(seed, longest_limit: 6, start: each(0, Int.max_value() - 10))
+}
+
 // Compares every answer, but the whole contents only now and then, since that's slow. It goes on
-// until enough has been evicted, so no run can pass without filling the map.
-fn compare_large(seed: u32, budget: Size, scale: Scale, evictions: Int) {
+// until enough has been evicted and has expired, so no run can pass without filling the map.
+fn compare_large(seed: u32, budget: Size, scale: Scale, evictions: Int, expiries: Int = 0) {
   var rng = random.new(seed), pair = Pair<Text, Page, Ticket>.new(budget), calls = 0
   pair.add_owners(edit rng, scale)
-  while pair.evictions < evictions {
+  while pair.evictions < evictions or pair.expiries < expiries {
     pair.make_random_call(edit rng, scale, calls)
     calls += 1
     if calls % 500 == 0 { pair.expect_same() }
@@ -326,6 +458,20 @@ test "it does so when each owner has hundreds of entries" (seed: u32) {
   importances = List.filled_by(50, n => n)
   scale = Scale { owners: 3, keys: 1000, largest_share: 3000, heaviest: 20, importances }
   compare_large(seed, budget: 6000, scale, evictions: 200)
+}
+
+test "it does so with hundreds of deadlines, among a few owners or many" (seed: u32) {
+  owners = each(3, 100)
+  scale = Scale {
+    owners,
+    keys: 600 / owners,
+    largest_share: 600 / owners,
+    heaviest: 5,
+    importances: [0, 1],
+    longest_limit: 200,
+  }
+
+  compare_large(seed, budget: 450, scale, evictions: 30, expiries: 100)
 }
 
 // The ranking of owners is kept in blocks of up to 512, so this needs more than one.
