@@ -1,4 +1,4 @@
-// Times insertions into a full map of a million entries, and checks what they did.
+// Times insertions and expiry in a full map of a million entries, and checks what they did.
 
 import fairmap { FairMap }
 import random
@@ -18,7 +18,7 @@ fn put(edit table: Table, owner: Int, key: Int, weight: Int, importance: Int = 0
 fn timed(name: Str, count: Int, step: fn(Int) -> Bool) {
   start = Clock.monotonic()
   for n in 0..count {
-    if not step(n) { panic("an insertion didn't end as it should have") }
+    if not step(n) { panic("a call didn't end as it should have") }
   }
 
   nanoseconds = (Clock.monotonic() - start).micros() * 1000 / count
@@ -84,9 +84,54 @@ fn hopeless_retries() {
   })
 }
 
+// Each owner has five entries that are soon overdue, and five that all expire together much later.
+fn past_overdue_entries() {
+  owners = entries / 10
+  var table = Table.new(entries)
+  start = Clock.monotonic()
+  for owner in 0..owners {
+    table.set_owner(owner, share: 10)
+    for key in 0..5 { _ = table.insert(owner, key, key, 1, lifetime: 1) }
+    for key in 0..5 { _ = table.pin(owner, key) }
+    for key in 5..10 { _ = table.insert(owner, key, key, 1, lifetime: 200_000) }
+  }
+
+  filled = Clock.monotonic()
+  timed("advancing past half a million overdue", 100_000, n => table.advance(n + 1).is_empty())
+  if Clock.monotonic() - filled >= filled - start {
+    panic("advancing took longer than filling the map")
+  }
+
+  timed("expiring half a million at once", 1, _ => {
+    table.advance(200_000).map(gone => (gone.owner, gone.key))
+      == List.filled_by(entries / 2, n => (n / 5, 5 + n % 5))
+  })
+}
+
+fn sessions(owners: Int) {
+  var table = Table.new(entries), rng = random.new(1)
+  for owner in 0..owners { table.set_owner(owner, share: entries / owners) }
+  timed("filling with deadlines, owners = {owners}", entries, n => {
+    table.insert(n % owners, n, n, 1, idle: 2 + rng.below(1000)) is :stored([], _)
+  })
+
+  timed("advancing and touching, owners = {owners}", entries / 10, _ => {
+    key = rng.below(entries)
+    table.advance(1).is_empty() and table.touch(key % owners, key)
+  })
+
+  timed(
+    "expiring a million at once, owners = {owners}",
+    1,
+    _ => table.advance(2000).size == entries,
+  )
+}
+
 fn main() {
   for owners in [1, 1000, 100_000] { churn(owners) }
   behind_a_guarantee()
   all_at_once()
   hopeless_retries()
+  past_overdue_entries()
+  for owners in [1, 1000, 100_000] { sessions(owners) }
 }

@@ -66,3 +66,29 @@ test "after any calls, memory is bounded by the entries and owners that are left
     }
   })
 }
+
+test "touching, renewing and replacing add no memory, and expiry frees it" {
+  owners = each(1, budget)
+  tasks.isolated(limits: tasks.Limits { memory: 64 << 20 }, () => {
+    at_start = memory_left()
+    var table = Table.new(budget)
+    for owner in 0..owners { table.set_owner(owner, share: 1) }
+    for key in 0..budget { _ = table.insert(key % owners, key, key, 1, idle: 1000) }
+    when_full = memory_left()
+    for time in 0..30 {
+      expect table.advance(time).is_empty()
+      for key in 0..budget {
+        expect match time / 10 {
+          0 => table.touch(key % owners, key)
+          1 => table.renew(key % owners, key, lifetime: 1000)
+          else => table.insert(key % owners, key, key, 1, idle: 1000) is :stored([], some(_))
+        }
+      }
+
+      expect when_full - memory_left() <= 32_000
+    }
+
+    expect table.advance(2000).size == budget
+    expect at_start - memory_left() <= 32_000 + 2000 * owners
+  })
+}

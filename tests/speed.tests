@@ -115,3 +115,41 @@ test "any hopeless insertion is refused after logarithmic work, and so is its pr
     }
   }
 }
+
+// The even keys are overdue, and each odd one has a deadline of its own, after `size`.
+fn timed_table(size: Size, owners: Size) -> Table {
+  var table = Table.new(size)
+  for owner in 0..owners { table.set_owner(owner, share: size) }
+  for key in 0..size {
+    _ = table.insert(key % owners, key, key, 1, idle: if key % 2 == 0 { 1 } else { size + key })
+    if key % 2 == 0 { expect table.pin(key % owners, key) }
+  }
+
+  expect table.advance(1).is_empty()
+  table
+}
+
+test "advancing takes logarithmic work, and that again for each entry that expires" {
+  (has_many_owners, does_expire) = (each(false, true), each(false, true))
+  expect_logarithmic(size => {
+    var table = timed_table(size, owners: if has_many_owners { size } else { 1 })
+    steps_for_each(size / 2, n => {
+      if does_expire {
+        expect table.advance(size + 2 * n + 1).size == 1
+      } else {
+        expect table.advance(n).is_empty() and table.next_deadline() == size + 1
+      }
+    })
+  })
+}
+
+test "touching and renewing take logarithmic work" {
+  has_many_owners = each(false, true)
+  expect_logarithmic(size => {
+    owners = if has_many_owners { size } else { 1 }
+    var table = timed_table(size, owners)
+    steps_for_each(size, key => {
+      expect table.renew(key % owners, key, idle: 5) and table.touch(key % owners, key)
+    })
+  })
+}
