@@ -112,6 +112,7 @@ pub type FairMap<Owner: Key + Copy + Owned, K: Key + Copy + Owned, V: Owned> {
 
 pub fn FairMap.new(budget: Size) -> FairMap<Owner, K, V> {
   claim result.budget == budget and every owner: Owner { result.usage(owner) is none }
+  claim result.now == 0
 
   FairMap { budget }
 }
@@ -208,6 +209,7 @@ pub fn FairMap.insert(
     was.justifies(reason, owner, key, weight, has_good_limits)
   }
 
+  // No entry is stored with a lifetime or an idle limit below 1.
   claim if result is :stored(..) { has_good_limits }
 
   // An entry is stored whenever the rules can make room for it.
@@ -586,11 +588,22 @@ pub fn FairMap.advance(edit self, time: Int) -> List<Evicted<Owner, K, V>> {
   var expired = List<Evicted<Owner, K, V>>()
   while has_passed(@next_deadline(), time) {
     decreases @used
+    invariant @has_evicted(was, as_victims(expired), expired) and @now == was.now
+    invariant every gone in expired { has_passed(gone.entry.deadline, time) }
+    invariant was.are_in_order_of_expiry(expired)
+    invariant every gone in expired {
+      @has_nothing_before(was.turn_to_expire(gone.owner, gone.entry))
+    }
 
-    owner: Owner = @schedule.first_item() else never
-    key = @accounts[owner].next_to_expire() else never
+    (owner, key) = @next_to_expire()
     entry = @remove(owner, key) else never
     expired.push(Evicted { owner, key, entry })
+  }
+
+  prove every owner, account in @accounts {
+    every key, entry in account.entries { entry.is_pinned or not has_passed(entry.deadline, time) }
+  } by {
+    prove entry.is_pinned or @expiry_of(owner, key) == entry.deadline
   }
 
   @now = max(@now, time)
@@ -609,7 +622,23 @@ pub fn FairMap.next_deadline(self) -> Int? {
     any key: K { @expiry_of(owner, key) == result }
   }
 
+  proof is_fully_scheduled(self)
+  proof if @schedule.first_due() is some(due) {
+    (owner, key) = @next_to_expire()
+    prove @expiry_of(owner, key) == due.deadline
+  }
+
   @schedule.first_due()?.deadline
+}
+
+fn FairMap.next_to_expire(self) -> (Owner, K) {
+  proved require @schedule.first_due() is not none
+  claim @expiry_of(result.0, result.1) == @schedule.first_due()?.deadline
+  claim @expires_first(result.0, result.1)
+
+  proof is_fully_scheduled(self)
+  owner = @schedule.first_item() else never
+  (owner, @accounts[owner].next_to_expire() else never)
 }
 
 // Returns a value to read, or to change in place. Its weight stays as it was given.
@@ -686,17 +715,41 @@ spec fn FairMap.is_overdue(self, owner: Owner, key: K) -> Bool {
     and deadline <= @now
 }
 
-spec fn FairMap.expires_before(self, a: Evicted<Owner, K, V>, b: Evicted<Owner, K, V>) -> Bool {
-  first = a.entry.deadline else return false
-  second = b.entry.deadline else return false
-  if first != second { return first < second }
-  if a.owner != b.owner { return (@joined(a.owner) else 0) < (@joined(b.owner) else 0) }
-  arrival_of(a.entry) < arrival_of(b.entry)
+// Of two entries that have deadlines, the one with the lower turn is handed back first.
+spec fn FairMap.turn_to_expire(self, owner: Owner, entry: Entry<V>) -> (Int, Int, Int) {
+  (entry.deadline else 0, @joined(owner) else 0, arrival_of(entry))
+}
+
+// Whether an entry's turn is before that of every other that could expire.
+spec fn FairMap.expires_first(self, owner: Owner, key: K) -> Bool {
+  @entry(owner, key) is some(first) and every other: Owner {
+    every other_key: K {
+      if (other != owner or other_key != key)
+          and @expiry_of(other, other_key) is not none
+          and @entry(other, other_key) is some(entry) {
+        @turn_to_expire(owner, first) < @turn_to_expire(other, entry)
+      }
+    }
+  }
+}
+
+// Whether every entry that could expire has a later turn than this.
+spec fn FairMap.has_nothing_before(self, turn: (Int, Int, Int)) -> Bool {
+  every owner: Owner {
+    every key: K {
+      if @expiry_of(owner, key) is not none and @entry(owner, key) is some(entry) {
+        turn < @turn_to_expire(owner, entry)
+      }
+    }
+  }
 }
 
 spec fn FairMap.are_in_order_of_expiry(self, expired: [Evicted<Owner, K, V>]) -> Bool {
   every j in 0..expired.size {
-    every i in 0..j { @expires_before(expired[i], expired[j]) }
+    every i in 0..j {
+      @turn_to_expire(expired[i].owner, expired[i].entry)
+        < @turn_to_expire(expired[j].owner, expired[j].entry)
+    }
   }
 }
 
@@ -910,4 +963,12 @@ spec fn FairMap.has_evicted(
           or any gone in evicted { gone.owner == owner and gone.key == key }
       }
     }
+}
+
+proof fn is_fully_scheduled<Owner: Key + Copy + Owned, K: Key + Copy + Owned, V: Owned>(
+  map: FairMap<Owner, K, V>,
+) {
+  claim every owner, account in map.accounts {
+    if account.next_due() is some(due) { map.schedule.has(Slot { item: owner, due }) }
+  }
 }

@@ -48,6 +48,12 @@ pub type Account<K: Key + Copy + Owned, V: Owned> {
     @schedule.has(slot) == (@entries.get(slot.item) is some(entry) and due_of(entry) == slot.due)
   }
   claim @schedule.count() <= @entries.entry_list().count(pair => due_of(pair.value) is not none)
+  // No deadline is after the end of its entry's lifetime.
+  claim every _, entry in @entries {
+    if entry.limits.end_of_life() is some(end) {
+      entry.deadline is some(deadline) and deadline <= end
+    }
+  }
   // No two entries have the same rank.
   claim every _, entry in @entries { entry.arrival < @arrivals }
   claim every key, entry in @entries {
@@ -122,9 +128,22 @@ pub fn Account.mark(edit self, key: K, importance: Int, is_pinned: Bool) {
 // Makes an entry the newest, and restarts its idle limit.
 pub fn Account.touch(edit self, key: K, now: Time) {
   proved require @entries.has(key)
+  claim every standing: Standing { @stands_at(standing) == (old self).stands_at(standing) }
+  claim @used == old @used and @pinned == old @pinned
+  claim every other: K {
+    other == key or identical(@entries.get(other), (old @entries).get(other))
+  }
 
+  claim (old @entries).get(key) is some(before)
+    and identical(
+      @entries.get(key),
+      some(Entry { ..before, deadline: before.limits.deadline(now), arrival: old @arrivals }),
+    )
+
+  proof is_queued_unless_pinned(self, key)
   entry = @remove(key) else never
   @add(key, take entry.value, entry.weight, entry.importance, entry.is_pinned, entry.limits, now)
+  proof is_queued_unless_pinned(self, key)
 }
 
 // Replaces an entry's limits. It keeps its age.
@@ -167,10 +186,28 @@ pub fn Account.standing(self) -> Standing? {
 
 // Returns the owner's place in the map's schedule, or none if it has no entry that could expire.
 pub fn Account.next_due(self) -> Due? {
+  claim every _, entry in @entries {
+    if due_of(entry) is some(due) { result is some(first) and first.deadline <= due.deadline }
+  }
+
+  proof is_fully_scheduled(self)
   Due { deadline: (try @schedule.first_due()).deadline, turn: @joined }
 }
 
-pub fn Account.next_to_expire(self) -> K? { @schedule.first_item() }
+pub fn Account.next_to_expire(self) -> K? {
+  claim (result is none) == (@next_due() is none)
+  claim if result is some(key) {
+    @entries.get(key) is some(entry)
+      and due_of(entry) is some(first)
+      and first.deadline == @next_due()?.deadline
+      and every other_key, other in @entries {
+        if other_key != key and due_of(other) is some(due) { first < due }
+      }
+  }
+
+  proof is_fully_scheduled(self)
+  @schedule.first_item()
+}
 
 pub fn Account.into_entries(take self) -> Map<K, Entry<V>> { take @entries }
 
@@ -231,5 +268,11 @@ pub spec fn limits_of<V: Owned>(entry: Entry<V>) -> Limits { entry.limits }
 proof fn is_queued_unless_pinned<K: Key + Copy + Owned, V: Owned>(account: Account<K, V>, key: K) {
   claim if account.entries.get(key) is some(entry) and not entry.is_pinned {
     account.queue.has(as_candidate(key, entry))
+  }
+}
+
+proof fn is_fully_scheduled<K: Key + Copy + Owned, V: Owned>(account: Account<K, V>) {
+  claim every key, entry in account.entries {
+    if due_of(entry) is some(due) { account.schedule.has(Slot { item: key, due }) }
   }
 }
