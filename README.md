@@ -2,7 +2,7 @@
 A map with one weight budget that many owners share, such as a cache that serves many customers.
 Anyone may use idle space. When the map is full, it makes room by evicting from whoever is furthest
 over their share, so one noisy customer can't push everyone else out. Pins and guarantees protect
-entries from that, up to a limit (see "What an owner can keep").
+entries from that, up to a limit (see "What an owner can keep"). Entries can also expire.
 
 Add it to a Stet project with `stet add PATH/TO/THIS/FOLDER local/fairmap`, and then:
 
@@ -35,19 +35,77 @@ replace another's entry by using the same key. Values needn't be copyable.
 | Call | What it does |
 |-|-|
 | `set_owner(owner, share, guarantee = 0)` | Adds an owner or changes its terms, and evicts and unpins nothing. It fails if the guarantee is over the share, or if the guarantees would add up to more than the budget. The shares may. |
-| `insert(owner, key, value, weight, importance = 0)` | Returns `:stored(evicted, replaced)` or `:refused(reason, value)`. `replaced` is the entry that had this key, if any. If that was pinned, so is the new one. |
-| `would_evict(owner, key, weight)` | Returns the owners and keys that `insert` would evict, or fails with its reason. It changes nothing. |
+| `insert(owner, key, value, weight, importance = 0, lifetime = none, idle = none)` | Returns `:stored(evicted, replaced)` or `:refused(reason, value)`. `replaced` is the entry that had this key, if any. If that was pinned, so is the new one. |
+| `would_evict(owner, key, weight, lifetime = none, idle = none)` | Returns the owners and keys that `insert` would evict, or fails with its reason. It changes nothing. |
 | `get(owner, key)` | Returns the value, which you can change in place. Its weight stays as it was, so insert it again if it grows. |
-| `entry(owner, key)` | Returns the `value` along with its `weight`, `importance` and `is_pinned`. |
-| `pin(owner, key)`, `unpin(owner, key)` | Forbids or allows an entry's eviction. Pins aren't counted, so one `unpin` undoes any number. `pin` fails with `PinsOverShare`, and changes nothing, if it would raise the owner's pinned weight above its share. |
-| `set_importance(owner, key, importance)` | Changes an entry's importance. Set it from a counter on each use to evict the least recently used first. |
+| `entry(owner, key)` | Returns the `value` along with its `weight`, `importance`, `is_pinned` and `deadline`. |
+| `pin(owner, key)` | Keeps an entry from being evicted or expiring. It fails with `PinsOverShare`, and changes nothing, if it would raise the owner's pinned weight above its share. |
+| `unpin(owner, key)` | Returns `:unpinned` or `:no_such_entry`, or removes an overdue entry and returns `:expired(entry)`. Pins aren't counted, so one `unpin` undoes any number. |
+| `set_importance(owner, key, importance)` | Changes an entry's importance. |
+| `touch(owner, key)` | Records a use. That restarts any idle limit, and makes the entry the last to be evicted of its owner's equally important ones. Nothing else counts as a touch, not even `get`. |
+| `renew(owner, key, lifetime = none, idle = none)` | Replaces both limits, counted from now, so giving neither clears the deadline. The value, pin and place in the order of eviction stay. A limit below 1 fails with `LifetimeNotPositive` before anything else is checked, and changes nothing. |
+| `advance(time)` | Moves `now` forward, unless the time is earlier. Hands back each entry that expires, with its owner and key. |
+| `next_deadline()` | Returns the earliest deadline of any unpinned entry, or none. |
 | `remove(owner, key)`, `remove_owner(owner)` | Hands back one entry, or all of an owner's, even if they're pinned. |
 | `usage(owner)` | Returns an owner's `share`, `guarantee` and `used`, and `pinned`, which is the weight of its pinned entries. |
 | `owners()`, `keys(owner)` | Lists them, in no particular order. |
-| `budget`, `used`, `guaranteed` | Fields with the map's totals. |
+| `budget`, `used`, `guaranteed`, `now` | Fields with the map's totals, and its time. |
 
-`pin`, `unpin` and `set_importance` return false if there's no such entry. The map is a plain value
-with no lock, so tasks that share one have to keep it in a shared type.
+`pin`, `set_importance`, `touch` and `renew` return false if there's no such entry. The map is a plain
+value with no lock, so tasks that share one have to keep it in a shared type.
+
+## Expiry
+The map never reads a real clock. Its time is an Int in a unit of your choice, which starts at 0 and
+only moves when you call `advance`, so do that before each request. Here is a session store:
+
+```stet
+import local/fairmap { FairMap }
+
+// An owner is a site, a key is a session's token, and a value is its user. Times are in seconds.
+type Sessions = FairMap<Text, Text, Text>
+
+fn clean_up(user: Str) { Console.print("closed {user}'s session") }
+
+fn catch_up(edit sessions: Sessions, time: Int) {
+  for gone in sessions.advance(time) { clean_up(gone.entry.value) }
+}
+
+fn sign_in(edit sessions: Sessions, time: Int, site: Str, token: Str, user: Str) {
+  catch_up(edit sessions, time)
+  match sessions.insert(site, token, user, weight: 1, lifetime: 3600, idle: 600) {
+    :stored(evicted, replaced) => {
+      for gone in evicted { clean_up(gone.entry.value) }
+      if replaced is some(entry) { clean_up(entry.value) }
+    }
+    :refused(_, value) => clean_up(value)
+  }
+}
+
+fn serve(edit sessions: Sessions, time: Int, site: Str, token: Str) {
+  catch_up(edit sessions, time)
+  Console.print(if sessions.touch(site, token) { "welcome back" } else { "please sign in" })
+}
+
+fn main() {
+  var sessions = Sessions.new(budget: 1000)
+  sessions.set_owner("shop", share: 500)
+  sign_in(edit sessions, 0, "shop", "t1", "ann")
+  sign_in(edit sessions, 0, "shop", "t2", "bob")
+  serve(edit sessions, 500, "shop", "t1")
+  serve(edit sessions, 700, "shop", "t2")
+}
+```
+This prints `welcome back`, `closed bob's session` and `please sign in`.
+
+- **A `lifetime` counts from now. An `idle` limit counts from now, and again from each touch.** The
+  deadline is whichever ends first. A limit that would end beyond the largest Int never ends. A
+  replacement has only the limits that its own call gives.
+- **`advance` removes every unpinned entry whose deadline is at or before `now`,** whatever its owner's
+  guarantee, and its space is then idle. The earliest deadline is handed back first. In a tie it's the
+  owner that was added first, and then the entry that was inserted, replaced or touched longest ago.
+- **A pinned entry whose deadline has come is overdue.** It can still be read, and counts in every
+  weight. Touching it returns false and changes nothing. Renewing or replacing it makes it fresh, and
+  it stays pinned. Unpinning it removes it, so clean up what `unpin` hands back too.
 
 ## Who gets evicted
 An insertion plans one eviction at a time until the new entry fits, and only then carries them out.
@@ -55,9 +113,9 @@ The inserter is counted as if it already held the new entry.
 
 1. **The owner furthest over its share gives,** of those that can. That's measured as the weight
    held minus the share. In a tie the inserter gives, and otherwise the owner that was added first.
-2. **It gives its least important entry,** and of those the one that was inserted or replaced longest
-   ago. Pinned entries are passed over, and so is any whose loss would leave an owner other than the
-   inserter below its guarantee.
+2. **It gives its least important entry,** and of those the one that was inserted, replaced or touched
+   longest ago. Pinned entries are passed over, and so is any whose loss would leave an owner other
+   than the inserter below its guarantee.
 3. **An inserter that's over its share only takes from owners that are further over.**
 4. **An inserter that's within its guarantee gives last,** when nobody else can.
 
@@ -89,6 +147,7 @@ An insertion, or its preview, gives the first of these reasons that applies.
 |-|-|
 | `:unknown_owner` | `set_owner` hasn't added this owner. |
 | `:weight_not_positive` | Entries that weighed nothing could fill memory, so each weighs at least 1. |
+| `:lifetime_not_positive` | The lifetime or the idle limit is below 1. |
 | `:heavier_than_budget` | The entry wouldn't fit in an empty map. |
 | `:heavier_than_share` | The owner has a guarantee, and the entry weighs more than its share. |
 | `:pins_over_share` | It replaces a pinned entry with a heavier one, and the owner's pinned weight would then be above its share. |
@@ -100,9 +159,19 @@ A lookup is two hash lookups. A change takes logarithmic time on average, and th
 eviction that it plans. With a million entries and from 1 to 100,000 owners, an insertion that
 evicts took 2 to 5 µs in an optimized build of test/million.stet.
 
+`advance` takes logarithmic time, and that again for each entry that it hands back, however many
+owners or overdue entries there are. With nothing to hand back it took under 0.1 µs, among 100,000
+owners and half a million overdue entries. `touch`, `renew` and `next_deadline` are logarithmic too.
+Touching one of a million entries that have deadlines took 3 to 13 µs.
+
+**A million entries expiring at once took 4 to 9 s,** in one call, with deadlines in random order and
+from 1 to 100,000 owners. Half a million that expired in the order they were stored took 0.35 s. To
+spread such a pause out, advance to `next_deadline()` a step at a time. Entries with the same deadline
+always go together.
+
 A hopeless insertion is refused in logarithmic time, without a plan. That's one where, with all of
 the inserter's unpinned entries gone and the new one counted, the entry still wouldn't fit, the
-inserter would be over its share, and nobody would be further over. The first five refusals in the
+inserter would be over its share, and nobody would be further over. The first six refusals in the
 table need no plan either.
 
 **An `:over_share` or `:protected` refusal can still be slow** if the inserter may take from another
@@ -113,9 +182,12 @@ retry, and so does its preview. One that planned to evict a million entries took
 
 ## Memory
 The map's memory follows the number of entries and owners that it has now, whatever it once held. An
-entry of Ints takes about 150 bytes, or up to four times that after many of its owner's have gone.
+entry of Ints takes **about 175 bytes, or 240 with a deadline.** That varies with the room to grow in
+its owner's table: we measured 156 to 248, and 64 more with a deadline. It can be up to four times as
+much after many of its owner's entries have gone. Touching, renewing and replacing leave nothing behind.
+
 The budget only counts the weights that you give, so if those are bytes, add that overhead, and the
-key, which is stored twice.
+key, which is stored twice, or three times with a deadline.
 
 ## What's proved
 **Nothing is lost or overfilled** (fairmap.stet).
@@ -131,7 +203,7 @@ key, which is stored twice.
 **An insertion follows the four rules above** (fairmap.stet, with the rules in core/rules.stet).
 - It evicts just the entries that the rules choose, in their order, and stops as soon as its entry
   fits. That includes how ties are broken.
-- If none of the first five refusals applies, an entry is stored whenever the rules can make room for
+- If none of the first six refusals applies, an entry is stored whenever the rules can make room for
   it. One that fits in idle space evicts nothing.
 - A refusal's reason is the first that's true, as the table above words it. A hopeless insertion gets
   the reason that planning it would have given.
@@ -145,7 +217,7 @@ key, which is stored twice.
 - You lose nothing to someone else's insertion if a third owner stays further over its share than you
   were, and still has an unpinned entry that its guarantee doesn't need.
 - An entry under a new key is stored if idle space and your own unpinned entries can cover it, unless
-  one of the first five refusals applies.
+  one of the first six refusals applies.
 - If it leaves you within your share, it's also stored if idle space and the unpinned entries of one
   owner with no guarantee can cover it.
 
@@ -156,12 +228,23 @@ key, which is stored twice.
   take it over one.
 - What the owners that are within the limits hold beyond their shares and guarantees can all be taken
   back. An entry under a new key is stored if that and idle space can cover it, it leaves you within
-  your share, and none of the first five refusals applies.
+  your share, and none of the first six refusals applies.
+
+**Entries expire on time** (fairmap.stet).
+- After every call, no unpinned entry has a deadline at or before `now`.
+- Only `advance` changes the time, and never backward.
+- Nothing expires before its deadline or while it's pinned.
+- Every entry that expires is handed back, once, in the order above, and no other entry changes.
+- `unpin` removes an entry just when it's overdue, and hands it back.
+- Inserting, touching and renewing set the deadline as above, and no other call changes one. A touch
+  never extends a lifetime, and a renewal keeps an entry's place in the order of eviction.
+- `next_deadline` gives the earliest deadline of any unpinned entry, and none only if there's none.
 
 **Every call ends, and none panics,** whatever its arguments (proved.stet), unless one of these runs out:
-- Memory or the stack. The package only recurses down an owner's queue, which is proved to be a
-  balanced tree.
-- A counter. That takes 2^63 insertions by one owner, 2^63 owners added, or 2^48 owners at once.
+- Memory or the stack. The package only recurses down its queues and schedules, which are proved to
+  be balanced trees.
+- A counter. That takes 2^63 insertions and touches by one owner, 2^63 owners added, or 2^48 owners at
+  once.
 
 ### Where the proofs stop
 - The fairness claims are each about one insertion. None says that an owner gets or keeps its share
@@ -175,10 +258,11 @@ key, which is stored twice.
 ## What's only tested
 - That `entry` and `usage` agree with a plain list. tests/model.tests makes random calls, and compares
   every call's answer with the list's. Its maps have budgets from 0 to 2^56, up to 3,000 owners or
-  hundreds of entries for each, and Int or mixed types.
+  hundreds of entries for each, and Int or mixed types. Their clocks start at 0 or near the largest Int.
 - That a map of a million entries works. test/million.stet runs one and prints its times.
-- That a change's work grows logarithmically, and that a hopeless insertion is refused in a few steps
-  (tests/speed.tests). Nothing fails if every change gets slower by the same factor.
+- That a change's work grows logarithmically, including advancing, touching and renewing, and that a
+  hopeless insertion is refused in a few steps (tests/speed.tests). Nothing fails if every change gets
+  slower by the same factor.
 - That lighter entries narrow what an owner can keep (tests/takeover.tests).
 - That memory follows what the map holds now (tests/memory.tests).
 - The wording of the refusals and errors.

@@ -60,7 +60,7 @@ test "after any calls, memory is bounded by the entries and owners that are left
       owners = table.owners()
       entries = owners.filter_map(owner => table.keys(owner)).sum(keys => keys.size)
 
-      // In a map that has only grown, an entry takes up to about 175 bytes, and an owner 500. This
+      // In a map that has only grown, an entry takes about 175 bytes, and an owner up to 500. This
       // allows four times that, and a little for the map itself.
       expect bytes <= 32_000 + 700 * entries + 2000 * owners.size
     }
