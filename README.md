@@ -165,9 +165,9 @@ owners and half a million overdue entries. `touch`, `renew` and `next_deadline` 
 Touching one of a million entries that have deadlines took 3 to 13 µs.
 
 **A million entries expiring at once took 4 to 9 s,** in one call, with deadlines in random order and
-from 1 to 100,000 owners. Half a million that expired in the order they were stored took 0.35 s. To
-spread such a pause out, advance to `next_deadline()` a step at a time. Entries with the same deadline
-always go together.
+from 1 to 100,000 owners (slow/sessions.stet). Half a million that expired in the order they were
+stored took 0.35 s. To spread such a pause out, advance to `next_deadline()` a step at a time. Entries
+with the same deadline always go together.
 
 A hopeless insertion is refused in logarithmic time, without a plan. That's one where, with all of
 the inserter's unpinned entries gone and the new one counted, the entry still wouldn't fit, the
@@ -259,7 +259,8 @@ key, which is stored twice, or three times with a deadline.
 - That `entry` and `usage` agree with a plain list. tests/model.tests makes random calls, and compares
   every call's answer with the list's. Its maps have budgets from 0 to 2^56, up to 3,000 owners or
   hundreds of entries for each, and Int or mixed types. Their clocks start at 0 or near the largest Int.
-- That a map of a million entries works. test/million.stet runs one and prints its times.
+- That a map of a million entries works. test/million.stet runs one and prints its times, and so
+  does slow/sessions.stet, which the gate doesn't run.
 - That a change's work grows logarithmically, including advancing, touching and renewing, and that a
   hopeless insertion is refused in a few steps (tests/speed.tests). Nothing fails if every change gets
   slower by the same factor.

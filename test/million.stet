@@ -3,9 +3,9 @@
 import fairmap { FairMap }
 import random
 
-const entries = 1_000_000
+pub const entries = 1_000_000
 
-type Table = FairMap<Int, Int, Int>
+pub type Table = FairMap<Int, Int, Int>
 
 // Returns how many entries were evicted, or none if the insertion was refused.
 fn put(edit table: Table, owner: Int, key: Int, weight: Int, importance: Int = 0) -> Int? {
@@ -15,7 +15,7 @@ fn put(edit table: Table, owner: Int, key: Int, weight: Int, importance: Int = 0
   }
 }
 
-fn timed(name: Str, count: Int, step: fn(Int) -> Bool) {
+pub fn timed(name: Str, count: Int, step: fn(Int) -> Bool) {
   start = Clock.monotonic()
   for n in 0..count {
     if not step(n) { panic("a call didn't end as it should have") }
@@ -108,30 +108,10 @@ fn past_overdue_entries() {
   })
 }
 
-fn sessions(owners: Int) {
-  var table = Table.new(entries), rng = random.new(1)
-  for owner in 0..owners { table.set_owner(owner, share: entries / owners) }
-  timed("filling with deadlines, owners = {owners}", entries, n => {
-    table.insert(n % owners, n, n, 1, idle: 2 + rng.below(1000)) is :stored([], _)
-  })
-
-  timed("advancing and touching, owners = {owners}", entries / 10, _ => {
-    key = rng.below(entries)
-    table.advance(1).is_empty() and table.touch(key % owners, key)
-  })
-
-  timed(
-    "expiring a million at once, owners = {owners}",
-    1,
-    _ => table.advance(2000).size == entries,
-  )
-}
-
 fn main() {
   for owners in [1, 1000, 100_000] { churn(owners) }
   behind_a_guarantee()
   all_at_once()
   hopeless_retries()
   past_overdue_entries()
-  for owners in [1, 1000, 100_000] { sessions(owners) }
 }
