@@ -1,14 +1,20 @@
 # Notes
 
 ## Open questions about the spec
-None.
+- **Should `set_weight` be held to rules 12 to 14?** Its ticket says that a weight that fits is always
+  set, and doesn't name them. But then an owner could store an entry of 1, pin it or shield it with a
+  guarantee, and grow it to the whole budget for good. So the rules win: such growth is refused as
+  `:pins_over_share` or `:heavier_than_share`, even in idle space.
+- **May an entry that new terms left heavier than its share get lighter, and still be too heavy?** For
+  now it may, or keep its weight, as the ticket says, since its owner gains nothing that it didn't
+  have. Replacing it at such a weight is still refused, by rule 13.
 
 ## Rules that must always hold
 1. The entries never weigh more than the budget.
 2. A pinned entry is never evicted.
-3. Nobody else's insertion pushes me below my guarantee.
-4. An insertion that's refused changes nothing.
-5. No entry vanishes: whatever an insertion takes out is handed back, once.
+3. Nobody else's insertion or change of weight pushes me below my guarantee.
+4. An insertion or a change of weight that's refused changes nothing.
+5. No entry vanishes: whatever an insertion or a change of weight takes out is handed back, once.
 6. While I'm within my share, I lose nothing to an owner that ends up over its own.
 7. Idle space is free to use, within rules 12 and 13. When room has to be made, it comes from the
    owner furthest over its share, least important entry first.
@@ -18,8 +24,9 @@ None.
 9. A preview says just what the insertion would do.
 10. Every call ends, and no arguments make one panic.
 11. The map's memory is bounded by the entries and owners that it has now, whatever it once held.
-12. No pin or insertion raises an owner's pinned weight above its share.
-13. An owner with a guarantee is refused any entry that's heavier than its share.
+12. No pin, insertion or change of weight raises an owner's pinned weight above its share.
+13. An owner with a guarantee is refused any entry that's heavier than its share, and can't grow one
+    to such a weight.
 14. Unless its terms were changed while it held entries, what an owner can keep from eviction, by pins
     and guarantee together, is at most its share plus its guarantee.
 15. A hopeless insertion, as README.md defines it under "Speed", is refused in logarithmic time.
@@ -29,6 +36,10 @@ None.
 19. Only touching, renewing or replacing an entry moves its deadline, and a touch never extends its lifetime.
 20. `advance` takes logarithmic time, and that again for each entry that it hands back, however many
     owners or overdue entries there are. `touch`, `renew` and `next_deadline` are logarithmic too.
+21. Changing a weight changes nothing else about that entry, so it never makes a session last longer.
+22. A heavier weight gets its room, or is refused, just as a replacement of that weight would, and at
+    about the same cost. The entry itself is never evicted. A weight from 1 up to the entry's own is
+    always set, and evicts nothing.
 
 ## Other rules
 - A share is an amount of weight, and not a proportion. An owner whose share is the whole budget can
