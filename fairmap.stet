@@ -57,7 +57,7 @@ LifetimeNotPositive is Shown {
   fn text(self) -> Text { "{Refusal.lifetime_not_positive}" }
 }
 
-// Why an insertion was refused. README.md explains each case.
+// Why an insertion or a change of weight was refused. README.md explains each case.
 pub type Refusal = planner.Refusal
 
 // An entry that the map has taken out, to make room or because it expired.
@@ -67,6 +67,12 @@ pub data Evicted<Owner: Owned, K: Owned, V: Owned> { owner: Owner, key: K, entry
 pub type Outcome<Owner: Owned, K: Owned, V: Owned> =
   | stored(evicted: List<Evicted<Owner, K, V>>, replaced: Entry<V>?)
   | refused(reason: Refusal, value: V)
+
+// What `set_weight` did.
+pub type WeightOutcome<Owner: Owned, K: Owned, V: Owned> =
+  | changed(evicted: List<Evicted<Owner, K, V>>)
+  | no_such_entry
+  | refused(reason: Refusal)
 
 // What `unpin` did. An entry that was overdue expires as soon as its pin comes off.
 pub type UnpinOutcome<V: Owned> = unpinned | expired(Entry<V>) | no_such_entry
@@ -420,6 +426,41 @@ fn FairMap.add(
   @used += weight
 }
 
+// Changes an entry's weight, and nothing else about it, so this isn't a touch or a renewal. A
+// heavier entry gets its room, or is refused, just as a replacement of that weight would.
+pub fn FairMap.set_weight(
+  edit self,
+  owner: Owner,
+  key: K,
+  weight: Int,
+) -> WeightOutcome<Owner, K, V> {
+  entry = @entry(owner, key) else return :no_such_entry
+
+  // Giving up space is always allowed, even if new terms have left the entry over a limit.
+  if 0 < weight <= entry.weight {
+    @reweigh(owner, key, weight)
+    return :changed([])
+  }
+
+  victims = @plan(owner, key, weight, lifetime: none, idle: none) catch reason {
+    return :refused(reason)
+  }
+
+  evicted = @evict(victims)
+  @reweigh(owner, key, weight)
+  :changed(evicted)
+}
+
+fn FairMap.reweigh(edit self, owner: Owner, key: K, weight: Weight) {
+  proved require @entry(owner, key) is some(entry) and @used - entry.weight + weight <= @budget
+
+  edit account = @accounts[owner]
+  (was, growth) = (account.standing(), weight - account.weight_of(key))
+  account.reweigh(key, weight)
+  @standings.update(owner, was, account.standing())
+  @used += growth
+}
+
 // Removes an entry and hands it back, or returns none if there's no such entry.
 pub fn FairMap.remove(edit self, owner: Owner, key: K) -> Entry<V>? {
   claim identical(result, (old self).entry(owner, key)) and @entry(owner, key) is none
@@ -641,7 +682,8 @@ fn FairMap.next_to_expire(self) -> (Owner, K) {
   (owner, @accounts[owner].next_to_expire() else never)
 }
 
-// Returns a value to read, or to change in place. Its weight stays as it was given.
+// Returns a value to read, or to change in place. Its weight stays as it was, so call `set_weight`
+// for a change that makes it grow or shrink.
 pub fn FairMap.get(self, owner: Owner, key: K) -> edit V? {
   (try @accounts.get(owner)).value_of(key)
 }

@@ -31,6 +31,7 @@ pub type Call<Owner: Owned, K: Owned, V: Owned> =
   | remove_owner(Owner)
   | insert(owner: Owner, key: K, value: V, weight: Int, importance: Int, lifetime: Int?, idle: Int?)
   | would_evict(owner: Owner, key: K, weight: Int, lifetime: Int?, idle: Int?)
+  | set_weight(Owner, K, Int)
   | remove(Owner, K)
   | pin(Owner, K)
   | unpin(Owner, K)
@@ -80,6 +81,7 @@ fn make<Owner: Key + Copy + Owned, K: Key + Copy + Owned, V: Owned>(
       _ = map.insert(owner, key, value, weight, importance, lifetime, idle)
     :would_evict(owner, key, weight, lifetime, idle) =>
       _ = map.would_evict(owner, key, weight, lifetime, idle)
+    :set_weight(owner, key, weight) => _ = map.set_weight(owner, key, weight)
     :remove(owner, key) => _ = map.remove(owner, key)
     :pin(owner, key) => _ = map.pin(owner, key)
     :unpin(owner, key) => _ = map.unpin(owner, key)

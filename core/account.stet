@@ -125,6 +125,22 @@ pub fn Account.mark(edit self, key: K, importance: Int, is_pinned: Bool) {
   }
 }
 
+// Changes an entry's weight. It keeps its place in the queue and in the schedule.
+pub fn Account.reweigh(edit self, key: K, weight: Weight) {
+  proved require @entries.has(key) and @used - @weight_of(key) + weight <= Size.largest()
+
+  edit entry = @entries[key]
+  growth = weight - entry.weight
+  entry.weight = weight
+  @used += growth
+  if entry.is_pinned {
+    @pinned += growth
+  } else {
+    @queue.remove(rank_of(entry))
+    @queue.add(Candidate { key, rank: rank_of(entry), weight })
+  }
+}
+
 // Makes an entry the newest, and restarts its idle limit.
 pub fn Account.touch(edit self, key: K, now: Time) {
   proved require @entries.has(key)
