@@ -71,6 +71,31 @@ fn Model.insert(edit self, new: Row, limits: Limits) -> List<Row> fails Refusal 
   evicted
 }
 
+// Returns what's evicted, or none if there's no such entry.
+fn Model.set_weight(edit self, owner: Int, key: Int, weight: Int) -> List<Row>? fails Refusal {
+  before = try copy @row(owner, key)
+  mine = try @terms.first_where(terms => terms.owner == owner)
+  if weight < 1 { fail :weight_not_positive }
+  if weight > @budget { fail :heavier_than_budget }
+
+  var rows = @rows.map(row => if row == before { Row { ..row, weight } } else { row })
+  if weight > before.weight {
+    if mine.guarantee > 0 and weight > mine.share { fail :heavier_than_share }
+    if before.is_pinned and pinned_by(rows, owner) > mine.share { fail :pins_over_share }
+  }
+
+  var evicted = List<Row>()
+  while rows.sum(row => row.weight) > @budget {
+    others = rows.filter(row => (row.owner, row.key) != (owner, key))
+    victim = next_victim(others, @terms, mine, held_by(rows, owner))
+    rows.retain(row => row != victim)
+    evicted.push(victim)
+  }
+
+  @rows = rows
+  evicted
+}
+
 fn next_victim(rows: [Row], owners: [Terms], mine: Terms, wanted: Int) -> Row fails Refusal {
   // Each owner offers one row. The lowest key goes first, and of equal keys, the earliest offer.
   var offers = List<((Bool, Int, Bool), Row)>(), is_any_withheld = false
@@ -236,6 +261,21 @@ fn Pair.insert(edit self, new: Row, limits: Limits) {
   @evictions += evicted.size
 }
 
+fn Pair.set_weight(edit self, owner: Int, key: Int, weight: Int) {
+  outcome = @map.set_weight(Owner.numbered(owner), K.numbered(key), weight)
+  expected = @model.set_weight(owner, key, weight) catch reason {
+    expect outcome is :refused(given) and given == reason
+    return
+  }
+
+  if expected is some(rows) {
+    expect outcome is :changed(evicted)
+      and evicted.map(gone => as_row(gone.owner.number(), gone.key.number(), gone.entry)) == rows
+  } else {
+    expect outcome is :no_such_entry
+  }
+}
+
 fn Pair.pin(edit self, owner: Int, key: Int) {
   (map_owner, map_key) = (Owner.numbered(owner), K.numbered(key))
   is_there = @model.pin(owner, key) catch _ {
@@ -360,7 +400,7 @@ fn Pair.make_random_call(edit self, edit rng: random.Rng, scale: Scale, value: I
   (map_owner, map_key) = (Owner.numbered(owner), K.numbered(key))
   importance = scale.importances[rng.below(scale.importances.size)]
   is_there = @model.row(owner, key) is not none
-  match rng.below(if scale.longest_limit is none { 40 } else { 55 }) {
+  match rng.below(if scale.longest_limit is none { 50 } else { 65 }) {
     // An owner with many keys is removed less often, so that it has time to use them.
     0 => if key < 8 { @remove_owner(owner) }
     1..=4 => @set_owner(random_terms(edit rng, owner, scale))
@@ -378,11 +418,12 @@ fn Pair.make_random_call(edit self, edit rng: random.Rng, scale: Scale, value: I
       if edit @map.get(map_owner, map_key) is some(stored) { stored = V.numbered(value) }
       if edit @model.row(owner, key) is some(row) { row.value = value }
     }
-    40..=45 => @advance(@model.now.checked_add(rng.below(5) - 1) else Int.max_value())
-    46..=51 => {
+    40..=49 => @set_weight(owner, key, rng.below(2 * scale.heaviest + 1))
+    50..=55 => @advance(@model.now.checked_add(rng.below(5) - 1) else Int.max_value())
+    56..=61 => {
       expect @map.touch(map_owner, map_key) == @model.touch(owner, key)
     }
-    52..=54 => @renew(owner, key, random_limits(edit rng, scale, @model.now))
+    62..=64 => @renew(owner, key, random_limits(edit rng, scale, @model.now))
     else => {
       weight = rng.below(scale.heaviest + 1)
       limits = random_limits(edit rng, scale, @model.now)
@@ -411,7 +452,7 @@ fn compare_small<Owner: Numbered + Key + Copy, K: Numbered + Key + Copy, V: Numb
   var pair = Pair<Owner, K, V>.new(budget)
   pair.add_owners(edit rng, scale)
   pair.advance(start)
-  for value in 0..120 {
+  for value in 0..150 {
     pair.make_random_call(edit rng, scale, value)
     pair.expect_same()
   }
