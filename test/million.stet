@@ -1,4 +1,5 @@
-// Times insertions and expiry in a full map of a million entries, and checks what they did.
+// Times insertions, changes of weight and expiry in a full map of a million entries, and checks
+// what they did.
 
 import fairmap { FairMap }
 import random
@@ -108,10 +109,27 @@ fn past_overdue_entries() {
   })
 }
 
+// Owner 0 has one entry, which grows until it has evicted all of owner 1's.
+fn one_growing_entry() {
+  var table = Table.new(entries)
+  table.set_owner(0, share: entries)
+  table.set_owner(1, share: 1)
+  _ = put(edit table, 0, 0, 1)
+  for key in 1..entries { _ = put(edit table, 1, key, 1) }
+  timed("growing an entry, which evicts one", entries / 10, n => {
+    table.set_weight(0, 0, n + 2) is :changed([gone]) and gone.key == n + 1
+  })
+
+  timed("growing it to the whole budget", 1, _ => {
+    table.set_weight(0, 0, entries) is :changed(evicted) and evicted.size == entries * 9 / 10 - 1
+  })
+}
+
 fn main() {
   for owners in [1, 1000, 100_000] { churn(owners) }
   behind_a_guarantee()
   all_at_once()
   hopeless_retries()
   past_overdue_entries()
+  one_growing_entry()
 }

@@ -67,7 +67,7 @@ test "after any calls, memory is bounded by the entries and owners that are left
   })
 }
 
-test "touching, renewing and replacing add no memory, and expiry frees it" {
+test "touching, renewing, reweighing and replacing add no memory, and expiry frees it" {
   owners = each(1, budget)
   tasks.isolated(limits: tasks.Limits { memory: 64 << 20 }, () => {
     at_start = memory_left()
@@ -75,12 +75,13 @@ test "touching, renewing and replacing add no memory, and expiry frees it" {
     for owner in 0..owners { table.set_owner(owner, share: 1) }
     for key in 0..budget { _ = table.insert(key % owners, key, key, 1, idle: 1000) }
     when_full = memory_left()
-    for time in 0..30 {
+    for time in 0..40 {
       expect table.advance(time).is_empty()
       for key in 0..budget {
         expect match time / 10 {
           0 => table.touch(key % owners, key)
           1 => table.renew(key % owners, key, lifetime: 1000)
+          2 => table.set_weight(key % owners, key, 1) is :changed([])
           else => table.insert(key % owners, key, key, 1, idle: 1000) is :stored([], some(_))
         }
       }

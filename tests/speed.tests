@@ -153,3 +153,42 @@ test "touching and renewing take logarithmic work" {
     })
   })
 }
+
+// Each of owner -1's entries grows, which evicts one of the others', and then shrinks and grows in
+// the space that it gave up.
+fn steps_to_resize(size: Size, owners: Size, resize: fn(edit Table, Int, Int) -> Int?) -> Int {
+  var table = full_table(size, owners)
+  table.set_owner(-1, share: size)
+  for key in 0..size / 4 { _ = table.insert(-1, key, key, 1, lifetime: 5) }
+  steps_for_each(size / 4, key => {
+    expect resize(edit table, key, 2) == 1
+    expect resize(edit table, key, 1) == 0 and resize(edit table, key, 2) == 0
+  })
+}
+
+fn by_setting_weight(edit table: Table, key: Int, weight: Int) -> Int? {
+  if table.set_weight(-1, key, weight) is :changed(evicted) { evicted.size } else { none }
+}
+
+fn by_replacing(edit table: Table, key: Int, weight: Int) -> Int? {
+  outcome = table.insert(-1, key, key, weight, lifetime: 5)
+  if outcome is :stored(evicted, _) { evicted.size } else { none }
+}
+
+test "changing a weight takes logarithmic work, and no more than replacing the entry" {
+  has_many_owners = each(false, true)
+  expect_logarithmic(size => {
+    owners = if has_many_owners { size } else { 1 }
+    steps = steps_to_resize(size, owners, by_setting_weight)
+    expect steps <= steps_to_resize(size, owners, by_replacing)
+    steps
+  })
+}
+
+test "a hopeless change of weight is refused after logarithmic work" (seed: u32) {
+  var rng = random.new(seed), table = drawn_table(edit rng, size: 1024)
+  for key in [0, 2, 4] {
+    weight = lightest_hopeless(table, key)
+    expect steps_for_each(1, _ => { expect table.set_weight(0, key, weight) is :refused(_) }) <= 500
+  }
+}

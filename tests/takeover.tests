@@ -11,7 +11,7 @@ const newcomer = hogs
 
 fn make_greedy_call(edit table: Table, edit rng: random.Rng) {
   (owner, key) = (rng.below(hogs), rng.below(8))
-  match rng.below(10) {
+  match rng.below(12) {
     0..=2 => _ = table.pin(owner, key) catch _ { false }
     3 => _ = table.unpin(owner, key)
     4 => _ = table.remove(owner, key)
@@ -19,6 +19,11 @@ fn make_greedy_call(edit table: Table, edit rng: random.Rng) {
       grown = (table.entry(owner, key)?.weight else 0) + budget - table.used
       _ = table.insert(owner, key, 0, grown)
     }
+    6 => {
+      grown = (table.entry(owner, key)?.weight else 0) + budget - table.used
+      _ = table.set_weight(owner, key, grown)
+    }
+    7 => _ = table.set_weight(owner, key, 1 + rng.below(15))
     else => _ = table.insert(owner, key, 0, 1 + rng.below(15), importance: rng.below(3))
   }
 }
@@ -48,7 +53,7 @@ test "a newcomer can have all of the map that's beyond the others' shares and gu
     kept += share + guarantee
   }
 
-  for _ in 0..100 {
+  for _ in 0..120 {
     make_greedy_call(edit table, edit rng)
     narrowed = List.filled_by(hogs, owner => most_kept(table, owner)).sum()
     for weight in [budget - kept, budget - narrowed] {
