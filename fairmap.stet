@@ -9,7 +9,7 @@ must only panic explicitly
 part fairness
 
 import ./core/account as accounting {
-  Account, arrival_of, as_candidate, counter_is_full, limits_of,
+  Account, arrival_of, as_candidate, counter_is_full, limits_of, with_weight,
 }
 import ./core/deadlines { Limits, are_positive, earlier, end_of, has_bad_limit, has_passed }
 import ./core/memory { shrink_if_sparse }
@@ -434,6 +434,89 @@ pub fn FairMap.set_weight(
   key: K,
   weight: Int,
 ) -> WeightOutcome<Owner, K, V> {
+  spec was = old self
+  spec is_there = was.entry(owner, key) is not none
+  spec growth = weight - (was.entry(owner, key)?.weight else 0)
+
+  claim (result is :no_such_entry) == not is_there
+  claim result is :changed(_) or identical(self, was)
+
+  // A refusal's reason is the first that's true.
+  claim if result is :refused(reason) {
+    was.justifies(reason, owner, key, weight, has_good_limits: true)
+  }
+
+  // A weight that's no heavier is always set. So is one that fits in idle space, if the owner's
+  // terms allow it. Neither evicts anything.
+  claim if is_there
+      and weight >= 1
+      and (growth <= 0 or (was.admits(owner, key, weight) and growth <= was.budget - was.used)) {
+    result is :changed(evicted) and evicted.size == 0
+  }
+
+  // A heavier one is set whenever the rules can make room for it.
+  claim if is_there
+      and was.insertion(owner, key, weight) is some(insertion)
+      and insertion.can_fit() {
+    result is :changed(_)
+  }
+
+  // It evicts just what the rules choose, in their order, and stops as soon as the entry fits.
+  claim if growth > 0 and result is :changed(evicted) {
+    was.insertion(owner, key, weight) is some(insertion)
+      and insertion.makes_room(as_victims(evicted))
+  }
+
+  // A replacement's preview would have named just these entries, or given the same reason.
+  claim if growth > 0 and result is :changed(evicted) {
+    was.would_evict(owner, key, weight) == evicted.map(gone => (gone.owner, gone.key))
+  }
+
+  claim if result is :refused(reason) {
+    was.would_evict(owner, key, weight) fails previewed and previewed == reason
+  }
+
+  // The entry is still there, and only its weight has changed.
+  claim if result is :changed(_) { @has_reweighed(was, owner, key, weight) }
+
+  // Whatever happens, it lasts no longer than it would have, and it's overdue just if it was.
+  claim @expiry_of(owner, key) == was.expiry_of(owner, key)
+    and @is_overdue(owner, key) == was.is_overdue(owner, key)
+
+  // Each entry that's reported as evicted was in the map, wasn't pinned, and is reported once.
+  claim if result is :changed(evicted) { were_evicted(evicted, was, self) }
+
+  // Every other entry is as it was, or else is handed back.
+  claim if result is :changed(evicted) {
+    every other: Owner {
+      every other_key: K {
+        (other == owner and other_key == key)
+          or identical(@entry(other, other_key), was.entry(other, other_key))
+          or any gone in evicted { gone.owner == other and gone.key == other_key }
+      }
+    }
+  }
+
+  claim if result is :changed(evicted) {
+    @used == was.used + growth - weight_of(as_victims(evicted))
+  }
+
+  // Nobody else is pushed below their guarantee, or further below it.
+  claim every other: Owner {
+    if other != owner and was.usage(other) is some(before) {
+      @used_by(other) >= min(before.used, before.guarantee)
+    }
+  }
+
+  // If the owner ends up over its share, no other that was within its own has lost anything.
+  claim every other: Owner {
+    if other != owner and was.excess(other) <= 0 and @excess(owner) > 0 {
+      @used_by(other) == was.used_by(other)
+    }
+  }
+
+  claim @has_terms_of(was)
+
   entry = @entry(owner, key) else return :no_such_entry
 
   // Giving up space is always allowed, even if new terms have left the entry over a limit.
@@ -453,6 +536,7 @@ pub fn FairMap.set_weight(
 
 fn FairMap.reweigh(edit self, owner: Owner, key: K, weight: Weight) {
   proved require @entry(owner, key) is some(entry) and @used - entry.weight + weight <= @budget
+  claim @has_reweighed(old self, owner, key, weight) and @differs_only_at(old self, owner, key)
 
   edit account = @accounts[owner]
   (was, growth) = (account.standing(), weight - account.weight_of(key))
@@ -955,6 +1039,20 @@ spec fn FairMap.differs_only_in_timing(
     } else {
       was.entry(owner, key) is none
     }
+}
+
+// Whether an entry has this weight, and is otherwise just as it was.
+spec fn FairMap.has_reweighed(
+  self,
+  was: FairMap<Owner, K, V>,
+  owner: Owner,
+  key: K,
+  weight: Int,
+) -> Bool {
+  was.entry(owner, key) is some(before)
+    and @entry(owner, key) is some(after)
+    and after.weight == weight
+    and identical(after, with_weight(before, after.weight))
 }
 
 // Whether the budget, and the terms and entries of every owner but one, are as they were.

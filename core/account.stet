@@ -129,6 +129,7 @@ pub fn Account.mark(edit self, key: K, importance: Int, is_pinned: Bool) {
 pub fn Account.reweigh(edit self, key: K, weight: Weight) {
   proved require @entries.has(key) and @used - @weight_of(key) + weight <= Size.largest()
 
+  proof is_queued_unless_pinned(self, key)
   edit entry = @entries[key]
   growth = weight - entry.weight
   entry.weight = weight
@@ -280,6 +281,10 @@ pub spec fn as_candidate<K: Key + Copy + Owned, V: Owned>(key: K, entry: Entry<V
 pub spec fn arrival_of<V: Owned>(entry: Entry<V>) -> Int { entry.arrival }
 
 pub spec fn limits_of<V: Owned>(entry: Entry<V>) -> Limits { entry.limits }
+
+pub spec fn with_weight<V: Owned>(entry: Entry<V>, weight: Weight) -> Entry<V> {
+  Entry { ..entry, weight }
+}
 
 proof fn is_queued_unless_pinned<K: Key + Copy + Owned, V: Owned>(account: Account<K, V>, key: K) {
   claim if account.entries.get(key) is some(entry) and not entry.is_pinned {
