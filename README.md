@@ -37,7 +37,8 @@ replace another's entry by using the same key. Values needn't be copyable.
 | `set_owner(owner, share, guarantee = 0)` | Adds an owner or changes its terms, and evicts and unpins nothing. It fails if the guarantee is over the share, or if the guarantees would add up to more than the budget. The shares may. |
 | `insert(owner, key, value, weight, importance = 0, lifetime = none, idle = none)` | Returns `:stored(evicted, replaced)` or `:refused(reason, value)`. `replaced` is the entry that had this key, if any. If that was pinned, so is the new one. |
 | `would_evict(owner, key, weight, lifetime = none, idle = none)` | Returns the owners and keys that `insert` would evict, or fails with its reason. It changes nothing. |
-| `get(owner, key)` | Returns the value, which you can change in place. Its weight stays as it was, so insert it again if it grows. |
+| `get(owner, key)` | Returns the value, which you can change in place. Its weight stays as it was, so call `set_weight` if it grows or shrinks. |
+| `set_weight(owner, key, weight)` | Changes an entry's weight, and nothing else about it. Returns `:changed(evicted)`, `:no_such_entry` or `:refused(reason)`. |
 | `entry(owner, key)` | Returns the `value` along with its `weight`, `importance`, `is_pinned` and `deadline`. |
 | `pin(owner, key)` | Keeps an entry from being evicted or expiring. It fails with `PinsOverShare`, and changes nothing, if it would raise the owner's pinned weight above its share. |
 | `unpin(owner, key)` | Returns `:unpinned` or `:no_such_entry`, or removes an overdue entry and returns `:expired(entry)`. Pins aren't counted, so one `unpin` undoes any number. |
@@ -107,6 +108,50 @@ This prints `welcome back`, `closed bob's session` and `please sign in`.
   weight. Touching it returns false and changes nothing. Renewing or replacing it makes it fresh, and
   it stays pinned. Unpinning it removes it, so clean up what `unpin` hands back too.
 
+## A value that grows
+**Use `set_weight` for a value that you change in place.** Inserting it again would restart its
+lifetime. Ask for the weight first and then change the value, so that a refusal leaves both as they were.
+
+```stet
+import local/fairmap { FairMap }
+
+// An owner is a site, a key is a session's token, and a value is its cart.
+type Carts = FairMap<Text, Text, List<Text>>
+
+fn add_item(edit carts: Carts, site: Str, token: Str, item: Str) {
+  weight = (carts.entry(site, token)?.weight else 0) + item.size
+  match carts.set_weight(site, token, weight) {
+    :changed(evicted) => {
+      for gone in evicted { Console.print("dropped the cart of {gone.key}") }
+      if edit carts.get(site, token) is some(cart) { cart.push(item) }
+    }
+    :refused(_) => Console.print("no room for {item}")
+    :no_such_entry => Console.print("please sign in")
+  }
+}
+
+fn main() {
+  var carts = Carts.new(budget: 10)
+  carts.set_owner("shop", share: 10)
+  for token in ["t1", "t2"] {
+    _ = carts.insert("shop", token, [], weight: 1, lifetime: 3600)
+  }
+
+  for item in ["tea", "coffee", "milk"] { add_item(edit carts, "shop", "t1", item) }
+}
+```
+This prints `dropped the cart of t2` and `no room for milk`.
+
+- **The entry keeps its value, importance, pin, limits, deadline and place in the order of eviction.**
+  It isn't a touch. An overdue entry can be changed too, and stays overdue.
+- **`:no_such_entry` is checked first,** and covers an unknown owner.
+- **A weight from 1 up to the entry's own is always set,** even if new terms have left its owner over
+  a limit. The space that it gives up is idle.
+- **Any other weight gets its room, or is refused, just as a replacement of that weight would,** so
+  `would_evict` previews it. Idle space is used first, and the entry itself is never evicted. The
+  limits under "What an owner can keep" apply even in idle space, so expect `:heavier_than_share` and
+  `:pins_over_share` too.
+
 ## Who gets evicted
 An insertion plans one eviction at a time until the new entry fits, and only then carries them out.
 The inserter is counted as if it already held the new entry.
@@ -124,7 +169,7 @@ more than is needed, or refuse an entry that some other choice of evictions woul
 
 ## What an owner can keep
 Two limits stop an owner from keeping the space that it has borrowed. They apply even in idle space.
-- **It may pin only up to its share,** whether by `pin` or by replacing a pinned entry.
+- **It may pin only up to its share,** whether by `pin`, or by replacing or growing a pinned entry.
 - **If it has a guarantee, none of its entries may be heavier than its share.** It may still fill
   idle space with lighter ones. With no guarantee, an entry may weigh up to the budget.
 
@@ -141,7 +186,8 @@ guarantee can still be refused, if the space is pinned, or is in an entry too he
 spare.
 
 ## Refusals
-An insertion, or its preview, gives the first of these reasons that applies.
+An insertion, or its preview, gives the first of these reasons that applies. So does `set_weight`, as if
+it replaced the entry, though it never gives `:unknown_owner` or `:lifetime_not_positive`.
 
 | Refusal | Why |
 |-|-|
@@ -158,6 +204,9 @@ An insertion, or its preview, gives the first of these reasons that applies.
 A lookup is two hash lookups. A change takes logarithmic time on average, and that again for each
 eviction that it plans. With a million entries and from 1 to 100,000 owners, an insertion that
 evicts took 2 to 5 µs in an optimized build of test/million.stet.
+
+`set_weight` costs no more than replacing the entry, and what's said below of refusals holds for it too.
+Changing one of a million entries that have deadlines took 2 to 3 µs, where replacing it took 4 to 9.
 
 `advance` takes logarithmic time, and that again for each entry that it hands back, however many
 owners or overdue entries there are. With nothing to hand back it took under 0.1 µs, among 100,000
@@ -184,7 +233,8 @@ retry, and so does its preview. One that planned to evict a million entries took
 The map's memory follows the number of entries and owners that it has now, whatever it once held. An
 entry of Ints takes **about 175 bytes, or 240 with a deadline.** That varies with the room to grow in
 its owner's table: we measured 156 to 248, and 64 more with a deadline. It can be up to four times as
-much after many of its owner's entries have gone. Touching, renewing and replacing leave nothing behind.
+much after many of its owner's entries have gone. Touching, renewing, replacing and changing a weight leave
+nothing behind.
 
 The budget only counts the weights that you give, so if those are bytes, add that overhead, and the
 key, which is stored twice, or three times with a deadline.
@@ -240,6 +290,16 @@ key, which is stored twice, or three times with a deadline.
   never extends a lifetime, and a renewal keeps an entry's place in the order of eviction.
 - `next_deadline` gives the earliest deadline of any unpinned entry, and none only if there's none.
 
+**Changing a weight changes nothing else about that entry** (fairmap.stet).
+- The entry stays in the map with the new weight. Its value, importance, pin, limits, deadline and
+  place in the order of eviction are as they were, so it expires no later.
+- `:no_such_entry` is returned just when there's none. That and a refusal change nothing.
+- Every other entry is as it was, or has gone and is handed back once, and none that went was pinned.
+- A weight from 1 up to the entry's own is always set, and evicts nothing. Any other evicts just what
+  the four rules choose for a replacement, in their order, or is refused for the reason that it would be.
+- No other owner is pushed below its guarantee, or further below it. If the entry's owner ends up over
+  its share, no other that was within its share has lost anything.
+
 **Every call ends, and none panics,** whatever its arguments (proved.stet), unless one of these runs out:
 - Memory or the stack. The package only recurses down its queues and schedules, which are proved to
   be balanced trees.
@@ -261,8 +321,9 @@ key, which is stored twice, or three times with a deadline.
   hundreds of entries for each, and Int or mixed types. Their clocks start at 0 or near the largest Int.
 - That a map of a million entries works. test/million.stet runs one and prints its times, and so
   does slow/sessions.stet, which the gate doesn't run.
-- That a change's work grows logarithmically, including advancing, touching and renewing, and that a
-  hopeless insertion is refused in a few steps (tests/speed.tests). Nothing fails if every change gets
+- That a change's work grows logarithmically, including advancing, touching, renewing and changing a
+  weight, which takes no more steps than replacing the entry. That a hopeless insertion or change of
+  weight is refused in a few steps (both in tests/speed.tests). Nothing fails if every change gets
   slower by the same factor.
 - That lighter entries narrow what an owner can keep (tests/takeover.tests).
 - That memory follows what the map holds now (tests/memory.tests).
