@@ -10,11 +10,16 @@ fn add_item(edit carts: Carts, site: Str, token: Str, item: Str) {
   match carts.set_weight(site, token, weight) {
     :changed(evicted) => {
       for gone in evicted { Console.print("dropped the cart of {gone.key}") }
-      if edit carts.get(site, token) is some(cart) { cart.push(item) }
+      put_in_cart(edit carts, site, token, item)
     }
     :refused(_) => Console.print("no room for {item}")
     :no_such_entry => Console.print("please sign in")
   }
+}
+
+// `stet prove` checks that an edit keeps the map's claims, which is easier in a small function.
+fn put_in_cart(edit carts: Carts, site: Str, token: Str, item: Str) {
+  if edit carts.get(site, token) is some(cart) { cart.push(item) }
 }
 
 fn main() {
