@@ -245,25 +245,27 @@ The budget only counts the weights that you give, so if those are bytes, add tha
 key, which is stored twice, or three times with a deadline.
 
 ## What's proved
+Here an entry is *allowed* if none of the first six reasons under "Refusals" applies, so all that it
+needs is room.
+
 **Nothing is lost or overfilled** (fairmap.stet).
 - The entries never weigh more than the budget, and the guarantees never add up to more.
 - A pinned entry is never evicted, and only `unpin` takes the pin off an entry that's in the map.
 - An insertion never pushes another owner below its guarantee, or further below it.
 - A refused insertion changes nothing, and hands the value back.
-- A stored entry is in the map. Every other entry is as it was, or has gone and is handed back once.
+- After an insertion that's stored, its entry is in the map. Every other entry is as it was, or has
+  gone and is handed back once.
 - If the inserter ends up over its share, no other owner that was within its share has lost anything.
 - The other calls that change the map lose no entry, apart from those that they hand back.
 - `owners` and `keys` list just what's there, once each.
 
-**An insertion follows the four rules above** (fairmap.stet, with the rules in core/rules.stet).
+**An insertion follows the four rules under "Who gets evicted"** (fairmap.stet and core/rules.stet).
 - It evicts just the entries that the rules choose, in their order, and stops as soon as its entry
   fits. That includes how ties are broken.
-- If none of the first six refusals applies, an entry is stored whenever the rules can make room for
-  it. One that fits in idle space evicts nothing.
-- A refusal's reason is the first that's true, as the table above words it. A hopeless insertion gets
-  the reason that planning it would have given.
+- An allowed entry is stored whenever the rules can make room for it. One that fits in idle space
+  evicts nothing.
+- A refusal's reason is the first under "Refusals" that's true.
 - `would_evict` names just what the same insertion would then evict, in order, or gives its reason.
-- The ranking of owners that a plan starts from always matches what they hold.
 
 **Those rules are fair in these ways** (fairness.stet).
 - The last entry that an insertion evicts couldn't have stayed.
@@ -271,19 +273,18 @@ key, which is stored twice, or three times with a deadline.
   no heavier.
 - You lose nothing to someone else's insertion if a third owner stays further over its share than you
   were, and still has an unpinned entry that its guarantee doesn't need.
-- An entry under a new key is stored if idle space and your own unpinned entries can cover it, unless
-  one of the first six refusals applies.
-- If it leaves you within your share, it's also stored if idle space and the unpinned entries of one
-  owner with no guarantee can cover it.
+- An allowed entry under a new key is stored if idle space and your own unpinned entries can cover it.
+- If it fits in your share on top of all that you already hold, it's also stored if idle space and the
+  unpinned entries of one owner with no guarantee can cover it.
 
-**No owner keeps what it has borrowed** (fairmap.stet and fairness.stet).
+**An owner can keep at most its share plus its guarantee,** unless its terms changed while it held
+entries (fairmap.stet and fairness.stet).
 - No call raises an owner's pinned weight above its share. `pin` fails just when it would, and then
   changes nothing.
-- An owner that holds nothing when its terms are set is within both limits, and only new terms can
-  take it over one.
-- What the owners that are within the limits hold beyond their shares and guarantees can all be taken
-  back. An entry under a new key is stored if that and idle space can cover it, it leaves you within
-  your share, and none of the first six refusals applies.
+- Only such a change of terms can take an owner over either limit under "What an owner can keep".
+- Whatever an owner within those limits holds beyond its share plus its guarantee can be taken back.
+  An allowed entry under a new key is stored if all such weight and idle space can cover it, and it
+  fits in your share on top of all that you already hold.
 
 **Entries expire on time** (fairmap.stet).
 - After every call, no unpinned entry has a deadline at or before `now`.
@@ -305,17 +306,21 @@ key, which is stored twice, or three times with a deadline.
 - No other owner is pushed below its guarantee, or further below it. If the entry's owner ends up over
   its share, no other that was within its share has lost anything.
 
-**Every call ends, and none panics,** whatever its arguments (proved.stet), unless one of these runs out:
-- Memory or the stack. The package only recurses down its queues and schedules, which are proved to
-  be balanced trees.
-- A counter. That takes 2^63 insertions and touches by one owner, 2^63 owners added, or 2^48 owners at
-  once.
+**Every call ends, and none panics** (proved.stet), except in these cases:
+- You pass a budget, share or guarantee outside 0 to 2^56. Your own code panics as it makes the call,
+  so check a number from outside with `Size.of`. Weights, importances, limits and times may be any Int.
+- Memory or the stack runs out. The package only recurses down trees that are proved to be balanced.
+- A counter runs out. That takes 2^63 insertions and touches by one owner, 2^63 owners added, or 2^48
+  owners at once.
 
 ### Where the proofs stop
-- The fairness claims are each about one insertion. None says that an owner gets or keeps its share
-  over time, and its own insertion can leave it below its guarantee.
-- They're made for three kinds of map: all Int, all Text, and Text owners with record keys and values
-  that can't be copied. Other types run the same code, and proved.stet is where to add one.
+- The fairness claims are each about one insertion. None says that an owner gets or keeps its share.
+  It can lose entries while it's within its share, if pins or guarantees protect the others, or the
+  shares add up to more than the budget. Its own insertion can leave it below its guarantee.
+- An owner whose share plus guarantee is more than the budget may keep everyone else out, even an
+  owner with a guarantee of its own.
+- The proofs are made for three kinds of map: all Int, all Text, and Text owners with record keys and
+  values that can't be copied. Other types run the same code, and proved.stet is where to add one.
 - They take the claims of Stet's standard library as given.
 - They read the map through `entry` and `usage`, which have no claims of their own. `get` is proved to
   agree with `entry`.
