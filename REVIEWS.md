@@ -58,3 +58,75 @@ a user. The budget is 100 unless it's given, and terms are (share, guarantee).
 9. **A share outside 0 to 2^56 panics in the caller.** `set_owner("b", n)` compiles with no warning for
    any Int, and stops with "not a valid Size" if it's -1, or the largest Int for "no limit". NOTES.md's
    rule 10 says that no arguments make a call panic.
+
+## 2027-01-08, a second review, at 749bb81
+Two bugs: a serious one that stops users from shipping, and a minor one in memory use. No wrong answer
+or lost entry was found. The code is the same as in the review above, so its bug and gaps still stand.
+
+### What was tried
+This looked where the first review didn't, from separate projects that import the package.
+- Shipping a caller with `stet release` (bug 1), and proving callers that edit a value (gap 10).
+- Values that are stored inline, and owners that hold few entries or none (bug 2).
+- 300,000 random calls on values that have a cleanup. Each of 140,515 was cleaned up once, and none early.
+- Four workers sharing a map through a locked port. All 800,000 entries were kept or handed back.
+- Optionals, `()`, empty records, variants, trees, arrays and i128 as owners or keys, and none, NaN and
+  another FairMap as values. All worked.
+- 20 million mixed calls among 20,000 owners. Neither memory nor the time for a call crept up.
+
+### Bug 1: a program that imports the package can't be released
+**Input.** Run `stet new app tool`, and in app, empty src/ and remove test/. Run
+`stet add PATH/TO/THIS/FOLDER local/fairmap`, save README.md's first example as src/main.stet, and run
+`stet release`.
+
+**Right answer.** It builds out/main. SPEC.md asks for "a package that other programs import", these are
+README.md's own steps, and a release is how a Stet program ships. `stet build` isn't for shipping.
+
+**What it did.** It exited with 1 and "FAILED: 24 errors. Nothing was built." All are in the package:
+
+    deps/local.fairmap/core/account.stet:87:5: error: unproved: This value may not satisfy its `where`
+    clause, and `must only panic explicitly` covers it. This is in package `local/fairmap`. Its author
+    needs to fix it.
+
+- README.md's other two examples get 30 and 29 such errors, and a map of Ints gets 24. No importing
+  project that was tried could be released. The same project without the package can.
+- It doesn't help to run `stet prove deps` first, pass `--thorough`, or give the caller that `must` line.
+- Nothing else fails. The caller passes `stet check`, `run`, `prove` and `prove deps`. In this repository,
+  `stet release` and `stet release demo/main.stet` pass too, so check a fix from a separate project.
+- The first example did release against a scratch copy of the package without that `must` line.
+
+### Bug 2: an owner whose entries have all gone keeps the memory of up to four values
+**Input.** In a `FairMap<Int, Int, [u8; 4096]>` with a budget of 1,000,000 bytes, 20,000 owners take
+turns. Each stores four pages, weighing 4,500 to allow for overhead, with a lifetime of 1. Advance by 1
+after each owner, and drop what's handed back. The map never has more than four entries, and ends empty.
+
+**Right answer.** About 5 MB, which is what those owners take if they never store anything. README.md
+says that memory follows the entries and owners that the map has now, "whatever it once held".
+
+**What it did.** The empty map kept 344 MB, by `runtime.read(:memory_left)`, and peak resident memory
+agreed. With one page each it kept 90 MB, and ran out of memory under a limit of 64 MiB. With five each
+it kept 5 MB, and fitted.
+
+Unlike the first review's bug, no entry is left, and other owners don't get to use the space again. It's
+minor because it takes large inline values. With one page each in a `List<u8>`, the map kept 7 MB.
+
+### For the owner to decide
+These go on from the list above, on the same terms.
+
+10. **Editing a value through `get` can make the caller's own `stet prove` fail.** One `main` makes an
+    all-Text map, adds an owner, inserts, runs `if edit map.get("shop", "a") is some(v) { v = "1" }` and
+    prints the value. After 74 s, `stet prove --thorough` says that the claims at fairmap.stet:229 and 250
+    aren't proved. Int and `List<u8>` values do the same. Moving the edit to a function of its own cured
+    all three, but the error doesn't point there, and README.md only says, in a comment, that it's "easier".
+11. **Spreading expiry out, as "Speed" advises, lets expired sessions in** if requests are served between
+    the steps. Sessions fall due at 601, 602 and 603, and the real time is 5,000. After one step, `touch`
+    accepts the third. One that's stored then, with a lifetime of 3,600, gets a deadline of 4,201, and
+    goes as soon as the map catches up.
+12. **If the shares add up to more than the budget, a small owner starves.** Small (10, 0) holds five
+    entries of 1. Two owners of (80, 0) store 50 such entries each, and small loses all five. After 1,000
+    more insertions it holds just one, since each evicts the one before.
+13. **A guarantee can make an owner lose its most important entries first.** Ann (50, 40) holds two of 30
+    with an importance of 0, and five of 1 with an importance of 9. Bob (50, 0) stores 40. She loses the
+    five, and keeps the two.
+14. **Leaving out an argument silently removes a protection.** A session has a lifetime of 3,600. After
+    `renew(owner, key, idle: 900)`, regular touches keep it alive a day later. Likewise, raising a share
+    with `set_owner(owner, share: 60)` takes a guarantee of 40 to 0.
