@@ -1,13 +1,7 @@
 # Notes
 
 ## Open questions about the spec
-- **Should `set_weight` be held to rules 12 to 14?** Its ticket says that a weight that fits is always
-  set, and doesn't name them. But then an owner could store an entry of 1, pin it or shield it with a
-  guarantee, and grow it to the whole budget for good. So the rules win: such growth is refused as
-  `:pins_over_share` or `:heavier_than_share`, even in idle space.
-- **May an entry that new terms left heavier than its share get lighter, and still be too heavy?** For
-  now it may, or keep its weight, as the ticket says, since its owner gains nothing that it didn't
-  have. Replacing it at such a weight is still refused, by rule 13.
+None.
 
 ## Rules that must always hold
 1. The entries never weigh more than the budget.
@@ -40,6 +34,9 @@
 22. A heavier weight gets its room, or is refused, just as a replacement of that weight would, and at
     about the same cost. The entry itself is never evicted. A weight from 1 up to the entry's own is
     always set, and evicts nothing.
+23. A change of weight is held to rules 12 to 14, even in idle space.
+24. An entry that new terms left heavier than its share may keep its weight or get lighter. Replacing
+    it at such a weight is still refused, by rule 13.
 
 ## Other rules
 - A share is an amount of weight, and not a proportion. An owner whose share is the whole budget can
