@@ -321,11 +321,16 @@ entries (fairmap.stet and fairness.stet).
   owner with a guarantee of its own.
 - The proofs are made for three kinds of map: all Int, all Text, and Text owners with record keys and
   values that can't be copied. Other types run the same code, and proved.stet is where to add one.
+- Your own release proves the map's invariants again for your types, which takes a minute or two the
+  first time. It doesn't prove again that no call panics, so it counts the package's guards as places
+  that could.
 - They take the claims of Stet's standard library as given.
 - They read the map through `entry` and `usage`, which have no claims of their own. `get` is proved to
   agree with `entry`.
 
 ## What's only tested
+- That a project which imports the package can be proved and released. slow/importers.sh, which the
+  gate doesn't run, ships each example above and those in slow/callers.md.
 - That `entry` and `usage` agree with a plain list. tests/model.tests makes random calls, and compares
   every call's answer with the list's. Its maps have budgets from 0 to 2^56, up to 3,000 owners or
   hundreds of entries for each, and Int or mixed types. Their clocks start at 0 or near the largest Int.

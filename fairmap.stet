@@ -4,7 +4,6 @@ pub module
 
 must be proved
 must terminate
-must only panic explicitly
 
 part fairness
 

@@ -1,6 +1,10 @@
 // A generic function's claims are proved for the types that the package calls it with. This file
 // has them proved for maps of Int, maps of Text and maps of mixed types. Users can't import it.
 
+// This covers all that `make` calls. Don't put it in fairmap.stet, where it would also apply to a
+// user's release, which then rejects each guard whose proof needs the package's claims.
+must only panic explicitly
+
 import sorted
 import ./core/account { counter_is_full }
 import ./fairmap { FairMap }
