@@ -37,3 +37,19 @@ fn main() {
 }
 ```
 This prints `1 would go`, `1 expired at 9`, `1 byte weighs 2` and `1 owner has 0 and 0`.
+
+## An edit in a short main
+It doesn't follow README.md's advice on `get`, so its proof rests on the claims of `insert`.
+
+```stet
+import local/fairmap { FairMap }
+
+fn main() {
+  var map = FairMap<Text, Text, Text>.new(budget: 100)
+  map.set_owner("shop", share: 60)
+  _ = map.insert("shop", "a", "0", weight: 1)
+  if edit map.get("shop", "a") is some(v) { v = "1" }
+  Console.print(map.get("shop", "a") else "missing")
+}
+```
+This prints `1`.
