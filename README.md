@@ -37,7 +37,7 @@ replace another's entry by using the same key. Values needn't be copyable.
 | `set_owner(owner, share, guarantee = 0)` | Adds an owner or changes its terms, and evicts and unpins nothing. It fails if the guarantee is over the share, or if the guarantees would add up to more than the budget. The shares may. |
 | `insert(owner, key, value, weight, importance = 0, lifetime = none, idle = none)` | Returns `:stored(evicted, replaced)` or `:refused(reason, value)`. `replaced` is the entry that had this key, if any. If that was pinned, so is the new one. |
 | `would_evict(owner, key, weight, lifetime = none, idle = none)` | Returns the owners and keys that `insert` would evict, or fails with its reason. It changes nothing. |
-| `get(owner, key)` | Returns the value, which you can change in place. Its weight stays as it was, so call `set_weight` if it grows or shrinks. |
+| `get(owner, key)` | Returns the value, which you can change in place, **in a function of its own** (see "Changing a value"). Its weight stays as it was, so call `set_weight` if it grows or shrinks. |
 | `set_weight(owner, key, weight)` | Changes an entry's weight, and nothing else about it. Returns `:changed(evicted)`, `:no_such_entry` or `:refused(reason)`. |
 | `entry(owner, key)` | Returns the `value` along with its `weight`, `importance`, `is_pinned` and `deadline`. |
 | `pin(owner, key)` | Keeps an entry from being evicted or expiring. It fails with `PinsOverShare`, and changes nothing, if it would raise the owner's pinned weight above its share. |
@@ -54,6 +54,18 @@ replace another's entry by using the same key. Values needn't be copyable.
 
 `pin`, `set_importance`, `touch` and `renew` return false if there's no such entry. The map is a plain
 value with no lock, so tasks that share one have to keep it in a shared type.
+
+### Changing a value
+**Give each edit through `get` a function of its own, with just this line in it:**
+`if edit map.get(owner, key) is some(value) { change(edit value) }`. `change` is any named function or
+method of the value, and not a closure that's passed in. It may loop, print, fail or return something.
+`put_in_cart`, below, is an example. Reading a value needs no such care.
+
+Stet has your program prove that an edit keeps the map's claims, and it can't always do that among
+other calls or in a loop. If you break the rule, the program still runs correctly, but after some
+minutes `stet prove --thorough` and `stet release` may reject it like this, naming your function:
+
+    deps/local.fairmap/core/account.stet:66: not proved: `add_item` isn't proved to meet the condition on maps.stet:34.
 
 ## Expiry
 The map never reads a real clock. Its time is an Int in a unit of your choice, which starts at 0 and
@@ -130,7 +142,7 @@ fn add_item(edit carts: Carts, site: Str, token: Str, item: Str) {
   }
 }
 
-// `stet prove` checks that an edit keeps the map's claims, which is easier in a small function.
+// An edit through `get` needs a function of its own, or the release may fail.
 fn put_in_cart(edit carts: Carts, site: Str, token: Str, item: Str) {
   if edit carts.get(site, token) is some(cart) { cart.push(item) }
 }

@@ -310,6 +310,9 @@ pub fn FairMap.insert(
   }
 
   evicted = @evict(victims)
+
+  // This package's proof finds this by itself, but a user's may not (slow/importers.sh).
+  prove identical(@entry(owner, key), was.entry(owner, key))
   replaced = @remove(owner, key)
 
   limits = Limits.new(@now, lifetime, idle)
@@ -352,6 +355,13 @@ fn FairMap.plan(
       and is_allowed(@accounts, Request { owner, key, weight }, result)
       and @insertion(owner, key, weight) is some(insertion)
       and insertion.makes_room(result)
+  }
+
+  // This follows from the rules, but a user's proof of `insert` may not find that.
+  claim if has_good_limits
+      and @admits(owner, key, weight)
+      and weight <= @budget - @used + (@entry(owner, key)?.weight else 0) {
+    succeeds and result.size == 0
   }
 
   claim if fails reason { @justifies(reason, owner, key, weight, has_good_limits) }
@@ -766,7 +776,8 @@ fn FairMap.next_to_expire(self) -> (Owner, K) {
 }
 
 // Returns a value to read, or to change in place. Its weight stays as it was, so call `set_weight`
-// for a change that makes it grow or shrink.
+// for a change that makes it grow or shrink. Make each change in a function of its own, as
+// README.md shows under "Changing a value", or your release may fail.
 pub fn FairMap.get(self, owner: Owner, key: K) -> edit V? {
   (try @accounts.get(owner)).value_of(key)
 }

@@ -17,7 +17,7 @@ fn add_item(edit carts: Carts, site: Str, token: Str, item: Str) {
   }
 }
 
-// `stet prove` checks that an edit keeps the map's claims, which is easier in a small function.
+// An edit through `get` needs a function of its own, or the release may fail.
 fn put_in_cart(edit carts: Carts, site: Str, token: Str, item: Str) {
   if edit carts.get(site, token) is some(cart) { cart.push(item) }
 }

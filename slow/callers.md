@@ -39,7 +39,7 @@ fn main() {
 This prints `1 would go`, `1 expired at 9`, `1 byte weighs 2` and `1 owner has 0 and 0`.
 
 ## An edit in a short main
-It doesn't follow README.md's advice on `get`, so its proof rests on the claims of `insert`.
+It doesn't follow README.md's rule for `get`, so its proof rests on the claims of `insert`.
 
 ```stet
 import local/fairmap { FairMap }
