@@ -172,3 +172,27 @@ test "a renewal checks its limits first, and with neither it clears the deadline
   expect cache.renew("ann", "a") and cache.next_deadline() is none
   expect cache.touch("ann", "a") and advance(edit cache, largest).is_empty()
 }
+
+// Does what README.md says to do before a request, after a long pause. Returns what each step
+// handed back.
+fn catch_up_in_steps(edit cache: Cache, time: Int) -> List<List<Text>> {
+  var steps = List<List<Text>>()
+  if cache.next_deadline() is some(deadline) and deadline <= time {
+    steps.push(advance(edit cache, deadline))
+  }
+
+  steps
+}
+
+test "a caller that catches up in steps refuses an expired session, and gives a new one its time" {
+  var cache = ann_and_bob()
+  for (key, lifetime) in [("a", 601), ("b", 602), ("c", 603)] {
+    put(edit cache, key, lifetime, weight: 1)
+  }
+
+  steps = catch_up_in_steps(edit cache, 5000)
+  expect not cache.touch("ann", "c")
+  expect steps == [["a"], ["b"], ["c"]]
+  put(edit cache, "d", lifetime: 3600, weight: 1)
+  expect deadline_of(cache, "d") == 8600
+}
