@@ -38,6 +38,7 @@ None.
 24. An entry that new terms left heavier than its share may keep its weight or get lighter. Replacing
     it at such a weight is still refused, by rule 13.
 25. A program that uses the package as README.md shows can be proved and released.
+26. A caller who follows README.md never accepts a session after its deadline.
 
 ## Other rules
 - A share is an amount of weight, and not a proportion. An owner whose share is the whole budget can

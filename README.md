@@ -69,7 +69,11 @@ minutes `stet prove --thorough` and `stet release` may reject it like this, nami
 
 ## Expiry
 The map never reads a real clock. Its time is an Int in a unit of your choice, which starts at 0 and
-only moves when you call `advance`, so do that before each request. Here is a session store:
+only moves when you call `advance`.
+
+**Call `advance` with the real time right before each request.** Until you do, the map accepts sessions
+that have expired, and counts new lifetimes from the past. If you pin sessions, check them with `touch`,
+since `get`, `entry` and `set_weight` still find one that's overdue. Here is a session store:
 
 ```stet
 import local/fairmap { FairMap }
@@ -130,7 +134,8 @@ import local/fairmap { FairMap }
 // An owner is a site, a key is a session's token, and a value is its cart.
 type Carts = FairMap<Text, Text, List<Text>>
 
-fn add_item(edit carts: Carts, site: Str, token: Str, item: Str) {
+fn add_item(edit carts: Carts, time: Int, site: Str, token: Str, item: Str) {
+  for gone in carts.advance(time) { Console.print("the cart of {gone.key} expired") }
   weight = (carts.entry(site, token)?.weight else 0) + item.size
   match carts.set_weight(site, token, weight) {
     :changed(evicted) => {
@@ -154,7 +159,7 @@ fn main() {
     _ = carts.insert("shop", token, [], weight: 1, lifetime: 3600)
   }
 
-  for item in ["tea", "coffee", "milk"] { add_item(edit carts, "shop", "t1", item) }
+  for item in ["tea", "coffee", "milk"] { add_item(edit carts, 60, "shop", "t1", item) }
 }
 ```
 This prints `dropped the cart of t2` and `no room for milk`.
@@ -232,8 +237,13 @@ Touching one of a million entries that have deadlines took 3 to 13 µs.
 
 **A million entries expiring at once took 4 to 9 s,** in one call, with deadlines in random order and
 from 1 to 100,000 owners (slow/sessions.stet). Half a million that expired in the order they were
-stored took 0.35 s. To spread such a pause out, advance to `next_deadline()` a step at a time. Entries
-with the same deadline always go together.
+stored took 0.35 s.
+
+**You can split such a pause into steps, but you can't serve a request between them.** While
+`next_deadline()` is at or before the real time, advance to it. Then advance to the real time, as
+before any request. Between steps you can clean up what was handed back, or do work that doesn't use
+the map. Stepping doesn't shorten the next request's wait, and entries with the same deadline always go
+together. To keep a backlog from building up, also call `advance` on a timer.
 
 A hopeless insertion is refused in logarithmic time, without a plan. That's one where, with all of
 the inserter's unpinned entries gone and the new one counted, the entry still wouldn't fit, the
@@ -307,6 +317,9 @@ entries (fairmap.stet and fairness.stet).
 - Inserting, touching and renewing set the deadline as above, and no other call changes one. A touch
   never extends a lifetime, and a renewal keeps an entry's place in the order of eviction.
 - `next_deadline` gives the earliest deadline of any unpinned entry, and none only if there's none.
+- If you advance to the real time and then touch a session, it's refused if its deadline has come,
+  whatever steps you took before. Otherwise it's accepted, unless you had advanced beyond the real time.
+  This one is in proved.stet, and is only proved for a map of Text.
 
 **Changing a weight changes nothing else about that entry** (fairmap.stet).
 - The entry stays in the map with the new weight. Its value, importance, pin, limits, deadline and

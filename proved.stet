@@ -134,6 +134,6 @@ pub fn accepts(edit map: FairMap<Text, Text, Text>, time: Int, site: Text, token
     result
   }
 
-  if map.next_deadline() is some(deadline) and deadline <= time { _ = map.advance(deadline) }
+  _ = map.advance(time)
   map.touch(site, token)
 }

@@ -5,7 +5,8 @@ import fairmap { FairMap }
 // An owner is a site, a key is a session's token, and a value is its cart.
 type Carts = FairMap<Text, Text, List<Text>>
 
-fn add_item(edit carts: Carts, site: Str, token: Str, item: Str) {
+fn add_item(edit carts: Carts, time: Int, site: Str, token: Str, item: Str) {
+  for gone in carts.advance(time) { Console.print("the cart of {gone.key} expired") }
   weight = (carts.entry(site, token)?.weight else 0) + item.size
   match carts.set_weight(site, token, weight) {
     :changed(evicted) => {
@@ -29,5 +30,5 @@ fn main() {
     _ = carts.insert("shop", token, [], weight: 1, lifetime: 3600)
   }
 
-  for item in ["tea", "coffee", "milk"] { add_item(edit carts, "shop", "t1", item) }
+  for item in ["tea", "coffee", "milk"] { add_item(edit carts, 60, "shop", "t1", item) }
 }

@@ -6,3 +6,11 @@ test "a cart grows until it has evicted the other, and is then refused more" {
   expect code == 0
   expect stdout.out.utf8_lossy() == "dropped the cart of t2\nno room for milk\n"
 }
+
+test "a cart whose lifetime has ended takes no more items" {
+  var carts = Carts.new(budget: 10), stdout = FakeStdout.new()
+  carts.set_owner("shop", share: 10)
+  _ = carts.insert("shop", "t1", [], weight: 1, lifetime: 3600)
+  with Console = edit stdout { add_item(edit carts, 3600, "shop", "t1", "tea") }
+  expect stdout.out.utf8_lossy() == "the cart of t1 expired\nplease sign in\n"
+}

@@ -177,10 +177,11 @@ test "a renewal checks its limits first, and with neither it clears the deadline
 // handed back.
 fn catch_up_in_steps(edit cache: Cache, time: Int) -> List<List<Text>> {
   var steps = List<List<Text>>()
-  if cache.next_deadline() is some(deadline) and deadline <= time {
+  while cache.next_deadline() is some(deadline) and deadline <= time {
     steps.push(advance(edit cache, deadline))
   }
 
+  expect advance(edit cache, time).is_empty()
   steps
 }
 
