@@ -93,3 +93,26 @@ test "touching, renewing, reweighing and replacing add no memory, and expiry fre
     expect at_start - memory_left() <= 32_000 + 2000 * owners
   })
 }
+
+// A page is stored inside its owner's table, so any spare room there is as large as a page.
+type Pages = FairMap<Int, Int, [u8; 4096]>
+
+test "a map that 20,000 owners have each stored a few pages in ends up small" {
+  (count, do_expire) = (each(1..=5), each(true, false))
+  tasks.isolated(limits: tasks.Limits { memory: 512 << 20 }, () => {
+    at_start = memory_left()
+    var pages = Pages.new(1_000_000)
+    for owner in 0..20_000 {
+      pages.set_owner(owner, share: 50)
+      for key in 0..count { _ = pages.insert(owner, key, [0; 4096], 4500, lifetime: 1) }
+      if not do_expire {
+        for key in 0..count { _ = pages.remove(owner, key) }
+      }
+
+      expect pages.advance(owner + 1).size == if do_expire { count } else { 0 }
+    }
+
+    expect at_start - memory_left() <= 6_000_000
+    expect pages.used == 0
+  })
+}
