@@ -116,3 +116,57 @@ test "a map that 20,000 owners have each stored a few pages in ends up small" {
     expect pages.used == 0
   })
 }
+
+const owners_of_pages = 32
+
+type Exit = removed | expired | unpinned_when_overdue | evicted
+
+// Takes out one of an owner's pages, which has to be the only one in the map that isn't pinned.
+fn take_out(edit pages: Pages, owner: Int, key: Int, exit: Exit) {
+  match exit {
+    :removed => expect pages.remove(owner, key) is not none
+    :expired =>
+      expect pages.renew(owner, key, lifetime: 1) and pages.advance(pages.now + 1).size == 1
+    :unpinned_when_overdue => {
+      expect pages.pin(owner, key) and pages.renew(owner, key, lifetime: 1)
+      expect pages.advance(pages.now + 1).is_empty() and pages.unpin(owner, key) is :expired(_)
+    }
+    :evicted => {
+      pages.set_owner(-1, share: pages.budget)
+      weight = pages.budget - pages.used + 1
+      expect pages.insert(-1, 0, [0; 4096], weight) is :stored([_], _)
+      _ = pages.remove_owner(-1)
+    }
+  }
+}
+
+test "an owner has room for at most eight values for each that it holds, so none once it's empty" (
+  seed: u32,
+) {
+  tasks.isolated(limits: tasks.Limits { memory: 64 << 20 }, () => {
+    var rng = random.new(seed)
+
+    // Each owner holds the same numbers of pages in turn, so a page too many shows many times over.
+    counts = List.filled_by(3, _ => rng.below(2 << rng.below(5))) + [0]
+    exits = counts.map(_ => Exit.all[rng.below(Exit.all.size)])
+    at_start = memory_left()
+    var pages = Pages.new(1_000_000), held = 0
+    for owner in 0..owners_of_pages { pages.set_owner(owner, share: 100) }
+    for turn, count in counts {
+      for owner in 0..owners_of_pages {
+        for key in held..count {
+          expect pages.insert(owner, key, [0; 4096], 1) is :stored([], _) and pages.pin(owner, key)
+        }
+
+        for key in count..held {
+          _ = pages.unpin(owner, key)
+          take_out(edit pages, owner, key, exits[turn])
+        }
+      }
+
+      held = count
+      expect at_start - memory_left() <= 32_000 + owners_of_pages * (2000 + 8 * 4300 * count)
+      expect pages.used == owners_of_pages * count
+    }
+  })
+}
