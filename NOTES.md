@@ -39,6 +39,7 @@ None.
     it at such a weight is still refused, by rule 13.
 25. A program that uses the package as README.md shows can be proved and released.
 26. A caller who follows README.md never accepts a session after its deadline.
+27. An owner whose entries have all gone keeps none of their memory, however large the values were.
 
 ## Other rules
 - A share is an amount of weight, and not a proportion. An owner whose share is the whole budget can

@@ -263,6 +263,9 @@ its owner's table: we measured 156 to 248, and 64 more with a deadline. It can b
 much after many of its owner's entries have gone. Touching, renewing, replacing and changing a weight leave
 nothing behind.
 
+A value such as `[u8; 4096]` is stored in its owner's table, which may have room for up to eight for
+each that it holds. **An owner whose entries have all gone keeps none of their memory.**
+
 The budget only counts the weights that you give, so if those are bytes, add that overhead, and the
 key, which is stored twice, or three times with a deadline.
 

@@ -96,9 +96,15 @@ pub fn Account.add(
 }
 
 pub fn Account.remove(edit self, key: K) -> Entry<V>? {
+  entry = try @take_out(key)
+  shrink_if_sparse(edit @entries, edit @peak_entries)
+  entry
+}
+
+// Removes an entry, and keeps the room that it had in the table.
+fn Account.take_out(edit self, key: K) -> Entry<V>? {
   proof is_queued_unless_pinned(self, key)
   entry = try @entries.swap_remove(key)
-  shrink_if_sparse(edit @entries, edit @peak_entries)
   @queue.remove(rank_of(entry))
   @schedule.update(key, due_of(entry), none)
   @used -= entry.weight
@@ -158,7 +164,7 @@ pub fn Account.touch(edit self, key: K, now: Time) {
     )
 
   proof is_queued_unless_pinned(self, key)
-  entry = @remove(key) else never
+  entry = @take_out(key) else never
   @add(key, take entry.value, entry.weight, entry.importance, entry.is_pinned, entry.limits, now)
   proof is_queued_unless_pinned(self, key)
 }

@@ -117,7 +117,7 @@ test "a map that 20,000 owners have each stored a few pages in ends up small" {
   })
 }
 
-const owners_of_pages = 32
+const owners_of_pages = 64
 
 type Exit = removed | expired | unpinned_when_overdue | evicted
 
@@ -164,9 +164,10 @@ test "an owner has room for at most eight values for each that it holds, so none
         }
       }
 
-      held = count
-      expect at_start - memory_left() <= 32_000 + owners_of_pages * (2000 + 8 * 4300 * count)
+      // The runtime can be about 128 KB behind in counting what's been freed.
+      expect at_start - memory_left() <= 160_000 + owners_of_pages * (500 + 8 * 4300 * count)
       expect pages.used == owners_of_pages * count
+      held = count
     }
   })
 }
