@@ -2,10 +2,14 @@
 // program, since a test only counts the blocks in use, and not the free space that's stuck between.
 
 import fairmap { FairMap }
+import random
 import runtime
 import tasks
 
 type Table = FairMap<Int, Int, Int>
+
+// The runtime can be about 128 KB behind in counting what's been freed.
+const slack = 160_000
 
 fn memory_left() -> Int {
   runtime.read(:memory_left) else panic("main has set a limit")
@@ -29,7 +33,45 @@ fn every_hundredth_of_a_million() {
   if table.keys(0)?.size != 10_000 { panic("the wrong entries are left") }
 }
 
+type Exit = removed | expired | evicted
+
+// One owner's entries go in the order that they were stored, apart from some drawn at random.
+fn in_stored_order(exit: Exit, one_in: Int, stayers_lifetime: Int?) {
+  size = 40_000
+  var rng = random.new(one_in)
+  stays = List.filled_by(size, _ => rng.below(one_in) == 0)
+  at_start = memory_left()
+  var table = Table.new(size)
+  table.set_owner(0, share: size)
+  for key, does_stay in stays {
+    (importance, lifetime) = if does_stay { (1, stayers_lifetime) } else { (0, some(10)) }
+    _ = table.insert(0, key, key, 1, importance, lifetime)
+  }
+
+  kept = stays.count(does_stay => does_stay)
+  match exit {
+    :removed => for key, does_stay in stays {
+      if not does_stay { _ = table.remove(0, key) }
+    }
+    :expired => _ = table.advance(10)
+    :evicted => {
+      _ = table.insert(0, -1, 0, weight: size - kept)
+      _ = table.remove(0, -1)
+    }
+  }
+
+  check("{exit.name}, but for 1 in {one_in}", at_start - memory_left(), limit: slack + 1000 * kept)
+  if table.keys(0)?.size != kept { panic("the wrong entries are left") }
+}
+
 fn main() {
   limits = tasks.Limits { memory: 1 << 30 }
   tasks.isolated(limits: limits, () => every_hundredth_of_a_million())
+  for exit in Exit.all {
+    for one_in in [10, 40, 150, 1000] {
+      for lifetime in [none, some(20)] {
+        tasks.isolated(limits: limits, () => in_stored_order(exit, one_in, lifetime))
+      }
+    }
+  }
 }
