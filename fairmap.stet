@@ -176,7 +176,7 @@ pub fn FairMap.remove_owner(edit self, owner: Owner) -> Map<K, Entry<V>>? {
   claim @leaves_other_owners(old self, owner)
 
   account = try @accounts.swap_remove(owner)
-  shrink_if_sparse(edit @accounts, edit @peak_accounts)
+  _ = shrink_if_sparse(edit @accounts, edit @peak_accounts)
   @standings.update(owner, account.standing(), none)
   @schedule.update(owner, account.next_due(), none)
   @used -= account.used

@@ -97,7 +97,12 @@ pub fn Account.add(
 
 pub fn Account.remove(edit self, key: K) -> Entry<V>? {
   entry = try @take_out(key)
-  shrink_if_sparse(edit @entries, edit @peak_entries)
+  if shrink_if_sparse(edit @entries, edit @peak_entries) {
+    // Each node that's left keeps the free memory around it from going back. Copies take the places
+    // that were freed last, which are side by side if entries went in the order that they came.
+    (@queue, @schedule) = (copy @queue, copy @schedule)
+  }
+
   entry
 }
 
