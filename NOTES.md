@@ -17,7 +17,9 @@ None.
    reason that's true.
 9. A preview says just what the insertion would do.
 10. Every call ends, and no arguments make one panic.
-11. The map's memory is bounded by the entries and owners that it has now, whatever it once held.
+11. The memory that the map uses is bounded by the entries and owners that it has now. With the free
+    space that they trap, it's at most 1,000 bytes an entry and 2,000 an owner, for the most that it has
+    held at once, on top of what its keys and values took then.
 12. No pin, insertion or change of weight raises an owner's pinned weight above its share.
 13. An owner with a guarantee is refused any entry that's heavier than its share, and can't grow one
     to such a weight.

@@ -227,6 +227,10 @@ A lookup is two hash lookups. A change takes logarithmic time on average, and th
 eviction that it plans. With a million entries and from 1 to 100,000 owners, an insertion that
 evicts took 2 to 5 µs in an optimized build of test/million.stet.
 
+Now and then one call takes longer. When an owner is down to a quarter of its entries, the call that
+takes it there packs the rest together, even if it's one step of `advance`. For a quarter of a million
+that took up to 0.15 s.
+
 `set_weight` costs no more than replacing the entry, and what's said below of refusals holds for it too.
 Changing one of a million entries that have deadlines took 2 to 3 µs, where replacing it took 4 to 9.
 
@@ -257,7 +261,7 @@ would be within its own. Such a refusal costs as much as the evictions that it p
 retry, and so does its preview. One that planned to evict a million entries took 0.3 s.
 
 ## Memory
-The map's memory follows the number of entries and owners that it has now, whatever it once held. An
+The memory that the map uses follows the number of entries and owners that it has now. An
 entry of Ints takes **about 175 bytes, or 240 with a deadline.** That varies with the room to grow in
 its owner's table: we measured 156 to 248, and 64 more with a deadline. It can be up to four times as
 much after many of its owner's entries have gone. Touching, renewing, replacing and changing a weight leave
@@ -265,6 +269,17 @@ nothing behind.
 
 A value such as `[u8; 4096]` is stored in its owner's table, which may have room for up to eight for
 each that it holds. **An owner whose entries have all gone keeps none of their memory.**
+
+**Plan for the map at its fullest, since what it frees can't always go back to the rest of the program.**
+Entries that outlast their neighbors trap the free space between them, which can then only be used
+for blocks of the same size, as new entries mostly are.
+- **The limit is 1,000 bytes an entry and 2,000 an owner, for the most that it has held at once,** on top
+  of what its keys and values took then. Filling and thinning it again and again, with the same owners,
+  kept less than it took when it was first full.
+- **It's 1,000 bytes for each entry that's left** in a map of Ints with one owner, whose other entries
+  went in the order that they were stored. 10,000 left of a million took under 3 MB.
+- Other orders, many owners, or keys and values such as Texts can trap far more than that. The same
+  10,000 kept 75 to 130 MB when the others expired in a random order, or when all were Texts.
 
 The budget only counts the weights that you give, so if those are bytes, add that overhead, and the
 key, which is stored twice, or three times with a deadline.
@@ -369,5 +384,6 @@ entries (fairmap.stet and fairness.stet).
   weight is refused in a few steps (both in tests/speed.tests). Nothing fails if every change gets
   slower by the same factor.
 - That lighter entries narrow what an owner can keep (tests/takeover.tests).
-- That memory follows what the map holds now (tests/memory.tests).
+- All that's under "Memory". tests/memory.tests measures what the map uses, and test/scattered.stet
+  what it traps, over repeated rounds. Those limits are measured, and depend on Stet's allocator.
 - The wording of the refusals and errors.

@@ -64,6 +64,53 @@ fn in_stored_order(exit: Exit, one_in: Int, stayers_lifetime: Int?) {
   if table.keys(0)?.size != kept { panic("the wrong entries are left") }
 }
 
+const budget = 20_000
+
+// Each round fills the map, and then all but a few of the new entries expire in a random order.
+fn like_rounds<V: Owned>(owners: Int, value_for: fn(Int) -> V) {
+  var rng = random.new(owners), when_first_full = 0, most_kept = 0
+  at_start = memory_left()
+  var table = FairMap<Int, Int, V>.new(budget)
+  for owner in 0..owners { table.set_owner(owner, share: 1) }
+  for round in 0..10 {
+    for key in round * budget..(round + 1) * budget - table.used {
+      lifetime = if rng.below(100) == 0 { 1_000_000 } else { 1 + rng.below(1000) }
+      _ = table.insert(key % owners, key, value_for(key), 1, importance: 0, lifetime)
+    }
+
+    if round == 0 { when_first_full = at_start - memory_left() }
+    _ = table.advance(table.now + 1000)
+    most_kept = max(most_kept, at_start - memory_left())
+  }
+
+  check("like rounds, owners = {owners}", most_kept, limit: slack + when_first_full)
+}
+
+// The worst case that we know. Each round's owners have tables of a new size, which can't use the
+// space that's stuck between the last round's, and then all but a few of them go in a random order.
+fn unlike_rounds() {
+  var rng = random.new(1), added = 0, most_owners = 0, most_kept = 0
+  at_start = memory_left()
+  var table = Table.new(budget)
+  for size in 4..24 {
+    first = added
+    while table.used + 4 * size < budget {
+      table.set_owner(added, share: 1)
+      for key in 0..=4 * size { _ = table.insert(added, key, key, 1, lifetime: 1) }
+      for key in size..=4 * size { _ = table.remove(added, key) }
+      added += 1
+    }
+
+    most_owners = max(most_owners, table.owners().size)
+    most_kept = max(most_kept, at_start - memory_left())
+    var owners = List.filled_by(added - first, n => first + n)
+    rng.shuffle(edit owners)
+    for owner in owners[owners.size / 20..] { _ = table.remove_owner(owner) }
+  }
+
+  check("unlike rounds", most_kept, limit: slack + 1000 * budget + 2000 * most_owners)
+}
+
 fn main() {
   limits = tasks.Limits { memory: 1 << 30 }
   tasks.isolated(limits: limits, () => every_hundredth_of_a_million())
@@ -74,4 +121,11 @@ fn main() {
       }
     }
   }
+
+  for owners in [1, 100, 2000] {
+    tasks.isolated(limits: limits, () => like_rounds(owners, key => key))
+  }
+
+  tasks.isolated(limits: limits, () => like_rounds(100, key => "a value on the heap, {key}"))
+  tasks.isolated(limits: limits, () => unlike_rounds())
 }
