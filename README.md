@@ -59,7 +59,7 @@ value with no lock, so tasks that share one have to keep it in a shared type.
 **Give each edit through `get` a function of its own, with just this line in it:**
 `if edit map.get(owner, key) is some(value) { change(edit value) }`. `change` is any named function or
 method of the value, and not a closure that's passed in. It may loop, print, fail or return something.
-`put_in_cart`, below, is an example. Reading a value needs no such care.
+An assignment to `value` will do too. `put_in_cart`, below, is an example. Reading needs no such care.
 
 Stet has your program prove that an edit keeps the map's claims, and it can't always do that among
 other calls or in a loop. If you break the rule, the program still runs correctly, but after some

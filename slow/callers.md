@@ -54,6 +54,26 @@ fn main() {
 ```
 This prints `1`.
 
+## The same edit, by the rule
+A main that reads the value back by `entry`, as this one does, only proves if it follows the rule.
+
+```stet
+import local/fairmap { FairMap }
+
+fn set_to_one(edit map: FairMap<Text, Text, Text>) {
+  if edit map.get("shop", "a") is some(v) { v = "1" }
+}
+
+fn main() {
+  var map = FairMap<Text, Text, Text>.new(budget: 100)
+  map.set_owner("shop", share: 60)
+  _ = map.insert("shop", "a", "0", weight: 1)
+  set_to_one(edit map)
+  Console.print("{map.entry("shop", "a")?.value else "missing"}")
+}
+```
+This prints `1`.
+
 ## Claims that rest on the package's
 Its proof needs the claims of every call that changes the map.
 
