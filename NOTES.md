@@ -1,7 +1,10 @@
 # Notes
 
 ## Open questions about the spec
-None.
+- **Is it enough for rule 20 to hold on average?** For now it is. The call that takes an owner down to
+  a quarter of its entries packs the rest together, even if it's an `advance` that hands back just one.
+  For a quarter of a million, that takes up to 0.15 s. It would take 0.015 s without the copy in
+  `Account.remove`, but then scattered entries would keep their memory, even if the rest went in order.
 
 ## Rules that must always hold
 1. The entries never weigh more than the budget.
@@ -19,7 +22,7 @@ None.
 10. Every call ends, and no arguments make one panic.
 11. The memory that the map uses is bounded by the entries and owners that it has now. With the free
     space that they trap, it's at most 1,000 bytes an entry and 2,000 an owner, for the most that it has
-    held at once, on top of what its keys and values took then.
+    held at once, on top of the most that its keys and values have taken, with their spare room.
 12. No pin, insertion or change of weight raises an owner's pinned weight above its share.
 13. An owner with a guarantee is refused any entry that's heavier than its share, and can't grow one
     to such a weight.

@@ -274,8 +274,8 @@ each that it holds. **An owner whose entries have all gone keeps none of their m
 Entries that outlast their neighbors trap the free space between them, which can then only be used
 for blocks of the same size, as new entries mostly are.
 - **The limit is 1,000 bytes an entry and 2,000 an owner, for the most that it has held at once,** on top
-  of what its keys and values took then. Filling and thinning it again and again, with the same owners,
-  kept less than it took when it was first full.
+  of the most that its keys and values have taken, with their spare room. Filling and thinning it again
+  and again, with the same owners, kept less than it took when it was first full.
 - **It's 1,000 bytes for each entry that's left** in a map of Ints with one owner, whose other entries
   went in the order that they were stored. 10,000 left of a million took under 3 MB.
 - Other orders, many owners, or keys and values such as Texts can trap far more than that. The same
@@ -384,6 +384,6 @@ entries (fairmap.stet and fairness.stet).
   weight is refused in a few steps (both in tests/speed.tests). Nothing fails if every change gets
   slower by the same factor.
 - That lighter entries narrow what an owner can keep (tests/takeover.tests).
-- All that's under "Memory". tests/memory.tests measures what the map uses, and test/scattered.stet
-  what it traps, over repeated rounds. Those limits are measured, and depend on Stet's allocator.
+- The limits under "Memory". tests/memory.tests measures what the map uses, and test/scattered.stet
+  what it traps, over repeated rounds. They depend on Stet's allocator.
 - The wording of the refusals and errors.
