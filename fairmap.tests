@@ -1,13 +1,5 @@
 import random
-
-type Cache = FairMap<Text, Text, Text>
-
-// Makes a map from each owner's name, share and guarantee.
-fn cache_of(budget: Size, owners: [(Str, Size, Size)]) -> Cache {
-  var cache = Cache.new(budget)
-  for (owner, share, guarantee) in owners { cache.set_owner(owner, share, guarantee) }
-  cache
-}
+import ./tests/helpers { cache_of, fill, put }
 
 test "an owner may use idle space far beyond its share" {
   var cache = cache_of(10, [("ann", 1, 0), ("bob", 9, 9)])
@@ -66,26 +58,6 @@ test "removing an owner hands back its entries, and frees its guarantee" {
   expect cache.remove_owner("ann") is some(entries) and entries.get("a")?.value == "apple"
   expect cache.used == 0 and cache.guaranteed == 0
   expect cache.keys("ann") is none and cache.remove_owner("ann") is none
-}
-
-// Inserts an entry whose value is its key, and returns the keys that were evicted.
-fn put(edit cache: Cache, owner: Str, key: Str, weight: Int, importance: Int = 0) -> List<Text> {
-  match cache.insert(owner, key, key, weight, importance) {
-    :stored(evicted, _) => {
-      expect evicted.all(
-        gone => gone.entry.value == gone.key and cache.get(gone.owner, gone.key) is none
-      )
-      evicted.map(gone => gone.key)
-    }
-    :refused(reason, _) => fail reason
-  }
-}
-
-// Gives Ann the entries a1, a2 and so on, with these weights, and likewise for other owners.
-fn fill(edit cache: Cache, owner: Str, weights: [Int]) {
-  for at, weight in weights {
-    expect put(edit cache, owner, "{owner[..1]}{at + 1}", weight).is_empty()
-  }
 }
 
 test "each eviction comes from whoever is then furthest over their share" {

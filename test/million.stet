@@ -9,7 +9,7 @@ pub const entries = 1_000_000
 pub type Table = FairMap<Int, Int, Int>
 
 // Returns how many entries were evicted, or none if the insertion was refused.
-fn put(edit table: Table, owner: Int, key: Int, weight: Int, importance: Int = 0) -> Int? {
+fn offer(edit table: Table, owner: Int, key: Int, weight: Int, importance: Int = 0) -> Int? {
   match table.insert(owner, key, key, weight, importance) {
     :stored(evicted, _) => evicted.size
     :refused(..) => none
@@ -30,11 +30,11 @@ fn churn(owners: Int) {
   var table = Table.new(entries), rng = random.new(1)
   for owner in 0..owners { table.set_owner(owner, share: entries / owners) }
   timed("filling, owners = {owners}", entries, n => {
-    put(edit table, n % owners, n, 1, rng.below(1000)) == 0
+    offer(edit table, n % owners, n, 1, rng.below(1000)) == 0
   })
 
   timed("evicting, owners = {owners}", entries, n => {
-    put(edit table, rng.below(owners), entries + n, 1, rng.below(1000)) == 1
+    offer(edit table, rng.below(owners), entries + n, 1, rng.below(1000)) == 1
   })
 }
 
@@ -43,10 +43,10 @@ fn behind_a_guarantee() {
   var table = Table.new(2 * entries + 1)
   table.set_owner(0, share: 2 * entries, guarantee: 2 * entries)
   table.set_owner(1, share: 1)
-  for key in 0..entries { _ = put(edit table, 0, key, 2) }
+  for key in 0..entries { _ = offer(edit table, 0, key, 2) }
   timed("passing over a million protected entries", entries, _ => {
-    put(edit table, 0, -1, 1, importance: 1) == 0
-      and put(edit table, 1, 0, 1) == 1
+    offer(edit table, 0, -1, 1, importance: 1) == 0
+      and offer(edit table, 1, 0, 1) == 1
       and table.remove(1, 0) is not none
   })
 }
@@ -55,11 +55,11 @@ fn all_at_once() {
   var table = Table.new(entries)
   for owner in 0..1000 { table.set_owner(owner, share: 1) }
   table.set_owner(-1, share: entries)
-  for key in 0..entries { _ = put(edit table, key % 1000, key, 1) }
+  for key in 0..entries { _ = offer(edit table, key % 1000, key, 1) }
   _ = table.pin(0, 0)
-  timed("refusing after planning a million", 1, _ => put(edit table, -1, 0, entries) is none)
+  timed("refusing after planning a million", 1, _ => offer(edit table, -1, 0, entries) is none)
   _ = table.unpin(0, 0)
-  timed("evicting a million at once", 1, _ => put(edit table, -1, 0, entries) == entries)
+  timed("evicting a million at once", 1, _ => offer(edit table, -1, 0, entries) == entries)
 }
 
 // Owner 0's entry wouldn't fit even if all of its others went, and owner 1 is within its share.
@@ -68,7 +68,7 @@ fn hopeless_retries() {
   var table = Table.new(entries)
   for owner in 0..2 { table.set_owner(owner, share: half) }
   start = Clock.monotonic()
-  for key in 0..entries { _ = put(edit table, key % 2, key, 1) }
+  for key in 0..entries { _ = offer(edit table, key % 2, key, 1) }
 
   // All the refusals together have to take less time than filling the map did.
   filled = Clock.monotonic()
@@ -114,8 +114,8 @@ fn one_growing_entry() {
   var table = Table.new(entries)
   table.set_owner(0, share: entries)
   table.set_owner(1, share: 1)
-  _ = put(edit table, 0, 0, 1)
-  for key in 1..entries { _ = put(edit table, 1, key, 1) }
+  _ = offer(edit table, 0, 0, 1)
+  for key in 1..entries { _ = offer(edit table, 1, key, 1) }
   timed("growing an entry, which evicts one", entries / 10, n => {
     table.set_weight(0, 0, n + 2) is :changed([gone]) and gone.key == n + 1
   })

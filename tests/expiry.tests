@@ -1,44 +1,21 @@
 // Deadlines and the clock, as a caller sees them.
 
-import fairmap { FairMap, LifetimeNotPositive }
-
-type Cache = FairMap<Text, Text, Text>
+import fairmap { LifetimeNotPositive }
+import ./helpers { Cache, advance, ann_and_bob, deadline_of, store }
 
 const largest = Int.max_value()
 
-fn ann_and_bob() -> Cache {
-  var cache = Cache.new(100)
-  for owner in ["ann", "bob"] { cache.set_owner(owner, share: 50) }
-  cache
-}
-
-// Stores an entry whose value is its key, in idle space.
-fn put(
-  edit cache: Cache,
-  key: Str,
-  lifetime: Int? = none,
-  idle: Int? = none,
-  weight: Int = 10,
-  owner: Str = "ann",
-) {
-  expect cache.insert(owner, key, key, weight, importance: 0, lifetime, idle) is :stored([], _)
-}
-
-fn deadline_of(cache: Cache, key: Str) -> Int? {
-  (cache.entry("ann", key) else panic("ann has no such entry")).deadline
-}
-
 test "the deadline is whichever limit ends first, and a replacement has only its own" {
   var cache = ann_and_bob()
-  put(edit cache, "a", lifetime: 5, idle: 8)
+  store(edit cache, "ann", "a", 10, lifetime: 5, idle: 8)
   expect deadline_of(cache, "a") == 5
-  put(edit cache, "a", lifetime: 20, idle: 9)
+  store(edit cache, "ann", "a", 10, lifetime: 20, idle: 9)
   expect deadline_of(cache, "a") == 9
-  put(edit cache, "a", idle: 30)
+  store(edit cache, "ann", "a", 10, idle: 30)
   expect deadline_of(cache, "a") == 30
-  put(edit cache, "a", lifetime: largest)
+  store(edit cache, "ann", "a", 10, lifetime: largest)
   expect deadline_of(cache, "a") == largest
-  put(edit cache, "a")
+  store(edit cache, "ann", "a", 10)
   expect deadline_of(cache, "a") is none
 }
 
@@ -57,19 +34,9 @@ test "a limit below 1 is refused, just after a weight below 1" {
   expect cache.would_evict("ann", "a", 1, lifetime: 1, idle: bad) fails :lifetime_not_positive
 }
 
-// Returns the keys that expired.
-fn advance(edit cache: Cache, time: Int) -> List<Text> {
-  expired = cache.advance(time)
-  for gone in expired {
-    expect gone.entry.value == gone.key and cache.get(gone.owner, gone.key) is none
-  }
-
-  expired.map(gone => gone.key)
-}
-
 test "a pin keeps an entry past its deadline, until it's unpinned" {
   var cache = ann_and_bob()
-  put(edit cache, "a", idle: 5)
+  store(edit cache, "ann", "a", 10, idle: 5)
   expect cache.pin("ann", "a") and cache.next_deadline() is none
   expect advance(edit cache, 5).is_empty() and cache.get("ann", "a") == "a"
   expect cache.usage("ann") is some(before) and (before.used, before.pinned) == (10, 10)
@@ -82,30 +49,30 @@ test "a pin keeps an entry past its deadline, until it's unpinned" {
 test "a guarantee doesn't keep an entry from expiring, and its space is then idle" {
   var cache = ann_and_bob()
   cache.set_owner("ann", share: 50, guarantee: 50)
-  put(edit cache, "a", lifetime: 5, weight: 50)
+  store(edit cache, "ann", "a", 50, lifetime: 5)
   expect cache.insert("bob", "b", "b", 60) is :refused(:protected, _)
   expect advance(edit cache, 5) == ["a"] and cache.usage("ann")?.used == 0
-  put(edit cache, "b", weight: 60, owner: "bob")
+  store(edit cache, "bob", "b", 60)
 }
 
 test "a limit that would end beyond the largest integer never ends" {
   var cache = ann_and_bob()
   expect advance(edit cache, 1).is_empty()
-  put(edit cache, "a", lifetime: largest)
-  put(edit cache, "b", lifetime: largest - 1)
+  store(edit cache, "ann", "a", 10, lifetime: largest)
+  store(edit cache, "ann", "b", 10, lifetime: largest - 1)
   expect deadline_of(cache, "a") is none and deadline_of(cache, "b") == largest
   expect advance(edit cache, largest) == ["b"]
 
-  put(edit cache, "c", lifetime: each(1, largest), idle: each(1, largest))
+  store(edit cache, "ann", "c", 10, lifetime: each(1, largest), idle: each(1, largest))
   expect deadline_of(cache, "c") is none and advance(edit cache, largest).is_empty()
 }
 
 test "entries expire by deadline, then by owner, and then by their last use" {
   var cache = ann_and_bob()
-  put(edit cache, "a", lifetime: 10, owner: "bob")
-  for key in ["b", "c"] { put(edit cache, key, lifetime: 10) }
-  put(edit cache, "d")
-  put(edit cache, "e", lifetime: 7, owner: "bob")
+  store(edit cache, "bob", "a", 10, lifetime: 10)
+  for key in ["b", "c"] { store(edit cache, "ann", key, 10, lifetime: 10) }
+  store(edit cache, "ann", "d", 10)
+  store(edit cache, "bob", "e", 10, lifetime: 7)
   expect cache.touch("ann", "b") and cache.next_deadline() == 7
   expect advance(edit cache, 6).is_empty()
   expect cache.advance(10).map(gone => "{gone.owner}/{gone.key}")
@@ -116,7 +83,7 @@ test "entries expire by deadline, then by owner, and then by their last use" {
 
 test "only a touch restarts the idle limit, and it never extends the lifetime" {
   var cache = ann_and_bob()
-  put(edit cache, "s", lifetime: 25, idle: 10)
+  store(edit cache, "ann", "s", 10, lifetime: 25, idle: 10)
   expect deadline_of(cache, "s") == 10
   expect advance(edit cache, 9).is_empty() and cache.touch("ann", "s")
   expect deadline_of(cache, "s") == 19
@@ -137,7 +104,7 @@ test "only a touch restarts the idle limit, and it never extends the lifetime" {
 test "renewing or replacing an overdue entry makes it fresh, and it's still pinned" {
   var cache = ann_and_bob()
   for key in ["a", "b"] {
-    put(edit cache, key, lifetime: 5)
+    store(edit cache, "ann", key, 10, lifetime: 5)
     expect cache.pin("ann", key)
   }
 
@@ -157,7 +124,7 @@ test "renewing or replacing an overdue entry makes it fresh, and it's still pinn
 
 test "a touch moves an entry in the order of eviction, and a renewal doesn't" {
   var cache = ann_and_bob()
-  for key in ["a", "b", "c"] { put(edit cache, key, lifetime: 20, weight: 30) }
+  for key in ["a", "b", "c"] { store(edit cache, "ann", key, 30, lifetime: 20) }
   expect cache.touch("ann", "a") and cache.renew("ann", "b", lifetime: 50)
   expect cache.would_evict("bob", "d", 50) == [("ann", "b"), ("ann", "c")]
   expect cache.insert("bob", "d", "d", 50) is :stored(evicted, _)
@@ -168,7 +135,7 @@ test "a touch moves an entry in the order of eviction, and a renewal doesn't" {
 test "a renewal checks its limits first, and with neither it clears the deadline for good" {
   var cache = ann_and_bob()
   expect cache.renew(each("ann", "eve"), "a", idle: 0) fails LifetimeNotPositive {}
-  put(edit cache, "a", lifetime: 9, idle: 5)
+  store(edit cache, "ann", "a", 10, lifetime: 9, idle: 5)
   expect cache.renew("ann", "a") and cache.next_deadline() is none
   expect cache.touch("ann", "a") and advance(edit cache, largest).is_empty()
 }
@@ -188,12 +155,12 @@ fn catch_up_in_steps(edit cache: Cache, time: Int) -> List<List<Text>> {
 test "a caller that catches up in steps refuses an expired session, and gives a new one its time" {
   var cache = ann_and_bob()
   for (key, lifetime) in [("a", 601), ("b", 602), ("c", 603)] {
-    put(edit cache, key, lifetime, weight: 1)
+    store(edit cache, "ann", key, 1, lifetime: lifetime)
   }
 
   steps = catch_up_in_steps(edit cache, 5000)
   expect not cache.touch("ann", "c")
   expect steps == [["a"], ["b"], ["c"]]
-  put(edit cache, "d", lifetime: 3600, weight: 1)
+  store(edit cache, "ann", "d", 1, lifetime: 3600)
   expect deadline_of(cache, "d") == 8600
 }

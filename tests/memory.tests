@@ -4,8 +4,7 @@ import fairmap { FairMap }
 import random
 import runtime
 import tasks
-
-type Table = FairMap<Int, Int, Int>
+import ./helpers { Table }
 
 // A full map takes about 150 KB. The test fails if it goes over the limit.
 test "owners that take turns to use the idle space don't each keep its memory" {

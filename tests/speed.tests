@@ -1,11 +1,9 @@
 // A call's work mustn't grow much with the size of the map. These tests count steps and not time,
 // so they give the same answer on any machine.
 
-import fairmap { FairMap }
 import random
 import runtime
-
-type Table = FairMap<Int, Int, Int>
+import ./helpers { Table }
 
 fn steps_so_far() -> Int {
   runtime.read(:test_steps) else panic("a test counts its steps")

@@ -1,9 +1,7 @@
 // Whatever greedy owners do, the space that they've borrowed can be taken back.
 
-import fairmap { FairMap }
 import random
-
-type Table = FairMap<Int, Int, Int>
+import ./helpers { Table }
 
 const budget = 100
 const hogs = 3

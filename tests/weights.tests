@@ -1,28 +1,13 @@
 // Changing an entry's weight in place, as a caller sees it.
 
-import fairmap { FairMap, Refusal, Usage }
-
-type Cache = FairMap<Text, Text, Text>
-
-fn ann_and_bob() -> Cache {
-  var cache = Cache.new(100)
-  for owner in ["ann", "bob"] { cache.set_owner(owner, share: 50) }
-  cache
-}
-
-// Stores an entry whose value is its key, in idle space.
-fn put(edit cache: Cache, owner: Str, key: Str, weight: Int, importance: Int = 0) {
-  expect cache.insert(owner, key, key, weight, importance) is :stored([], _)
-}
+import fairmap { Refusal, Usage }
+import ./helpers { Cache, ann_and_bob, deadline_of, expect_handed_back, store }
 
 // Changes one of ann's entries, and returns the owner and key of each that was evicted.
 fn reweigh(edit cache: Cache, key: Str, weight: Int) -> List<Text> fails Refusal {
   match cache.set_weight("ann", key, weight) {
     :changed(evicted) => {
-      for gone in evicted {
-        expect gone.entry.value == gone.key and cache.get(gone.owner, gone.key) is none
-      }
-
+      expect_handed_back(evicted, cache)
       expect cache.entry("ann", key)?.weight == weight
       evicted.map(gone => "{gone.owner}/{gone.key}")
     }
@@ -31,20 +16,16 @@ fn reweigh(edit cache: Cache, key: Str, weight: Int) -> List<Text> fails Refusal
   }
 }
 
-fn deadline_of(cache: Cache, key: Str) -> Int? {
-  (cache.entry("ann", key) else panic("ann has no such entry")).deadline
-}
-
 test "a weight that fits evicts nothing, and the space that's given up is idle" {
   var cache = ann_and_bob()
-  put(edit cache, "ann", "a", 10, importance: 3)
+  store(edit cache, "ann", "a", 10, importance: 3)
   for weight in [30, 30, 5] {
     expect reweigh(edit cache, "a", weight).is_empty()
     expect cache.usage("ann")?.used == weight and cache.used == weight
   }
 
   expect cache.entry("ann", "a") is some(entry) and entry.value == "a" and entry.importance == 3
-  put(edit cache, "bob", "x", 95)
+  store(edit cache, "bob", "x", 95)
 }
 
 test "a change of weight restarts neither limit" {
@@ -60,7 +41,7 @@ test "a change of weight restarts neither limit" {
 
 test "the entry keeps its place in the order of eviction" {
   var cache = ann_and_bob()
-  for key in ["a", "b", "c"] { put(edit cache, "ann", key, 20) }
+  for key in ["a", "b", "c"] { store(edit cache, "ann", key, 20) }
   expect reweigh(edit cache, "a", 30).is_empty()
   expect cache.insert("bob", "x", "x", 50) is :stored([gone], _)
     and gone.key == "a"
@@ -69,17 +50,17 @@ test "the entry keeps its place in the order of eviction" {
 
 test "room for a heavier entry comes from the owner furthest over its share" {
   var cache = ann_and_bob()
-  for key in ["w", "x", "y", "z"] { put(edit cache, "bob", key, 20) }
-  put(edit cache, "ann", "a", 20)
+  for key in ["w", "x", "y", "z"] { store(edit cache, "bob", key, 20) }
+  store(edit cache, "ann", "a", 20)
   expect reweigh(edit cache, "a", 50) == ["bob/w", "bob/x"]
   expect cache.used == 90
 }
 
 test "the entry isn't evicted to make room for itself, though it's the least important" {
   var cache = ann_and_bob()
-  put(edit cache, "ann", "a", 25)
-  put(edit cache, "ann", "b", 25, importance: 1)
-  put(edit cache, "bob", "x", 50)
+  store(edit cache, "ann", "a", 25)
+  store(edit cache, "ann", "b", 25, importance: 1)
+  store(edit cache, "bob", "x", 50)
   expect reweigh(edit cache, "a", 40) == ["ann/b"]
   expect reweigh(edit cache, "a", 60) fails :over_share
   expect cache.entry("ann", "a")?.weight == 40
@@ -90,7 +71,7 @@ test "a refusal changes nothing, and a missing entry is reported before any refu
   cache.set_owner("ann", share: 100)
   cache.set_owner("bob", share: 50, guarantee: 50)
   rows = [("bob", "x", 50), ("ann", "a", 30), ("ann", "b", 10)]
-  for (owner, key, weight) in rows { put(edit cache, owner, key, weight) }
+  for (owner, key, weight) in rows { store(edit cache, owner, key, weight) }
 
   expect reweigh(edit cache, "a", 60) fails :protected
   expect reweigh(edit cache, "a", each(0, Int.min_value())) fails :weight_not_positive
@@ -117,19 +98,19 @@ test "an overdue entry can be changed, and stays overdue" {
 test "a pinned entry can't grow the pins past the share, even in idle space" {
   var cache = ann_and_bob()
   for key in ["a", "b"] {
-    put(edit cache, "ann", key, 10)
+    store(edit cache, "ann", key, 10)
     expect cache.pin("ann", key)
   }
 
   expect reweigh(edit cache, "a", each(41, 90)) fails :pins_over_share
   expect reweigh(edit cache, "a", 40).is_empty() and cache.usage("ann")?.pinned == 50
-  put(edit cache, "bob", "x", 50)
+  store(edit cache, "bob", "x", 50)
 }
 
 test "an entry can't outgrow its share behind a guarantee, even in idle space" {
   var cache = ann_and_bob()
   cache.set_owner("ann", share: 10, guarantee: 1)
-  put(edit cache, "ann", "a", 1)
+  store(edit cache, "ann", "a", 1)
   expect reweigh(edit cache, "a", 101) fails :heavier_than_budget
   expect reweigh(edit cache, "a", each(11, 100)) fails :heavier_than_share
   expect reweigh(edit cache, "a", 10).is_empty()
@@ -140,7 +121,7 @@ test "an entry can't outgrow its share behind a guarantee, even in idle space" {
 
 test "an entry that new terms leave over both limits can stay or shrink, and can't grow" {
   var cache = ann_and_bob()
-  put(edit cache, "ann", "a", 30)
+  store(edit cache, "ann", "a", 30)
   expect cache.pin("ann", "a")
   cache.set_owner("ann", share: 10, guarantee: 1)
   for weight in [30, 20] { expect reweigh(edit cache, "a", weight).is_empty() }
