@@ -277,7 +277,7 @@ for blocks of the same size, as new entries mostly are.
   of the most that its keys and values have taken, with their spare room. Filling and thinning it again
   and again, with the same owners, kept less than it took when it was first full.
 - **It's 1,000 bytes for each entry that's left** in a map of Ints with one owner, whose other entries
-  went in the order that they were stored. 10,000 left of a million took under 3 MB.
+  were never pinned and went in the order that they were stored. 10,000 left of a million took under 3 MB.
 - Other orders, many owners, or keys and values such as Texts can trap far more than that. The same
   10,000 kept 75 to 130 MB when the others expired in a random order, or when all were Texts.
 

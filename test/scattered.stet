@@ -3,17 +3,10 @@
 
 import fairmap { FairMap }
 import random
-import runtime
 import tasks
+import ./footprint { Exit, memory_left, slack }
 
 type Table = FairMap<Int, Int, Int>
-
-// The runtime can be about 128 KB behind in counting what's been freed.
-const slack = 160_000
-
-fn memory_left() -> Int {
-  runtime.read(:memory_left) else panic("main has set a limit")
-}
 
 fn check(name: Str, bytes: Int, limit: Int) {
   Console.print("{name}: {bytes.with_commas()} of {limit.with_commas()} bytes")
@@ -32,8 +25,6 @@ fn every_hundredth_of_a_million() {
   check("every hundredth of a million", at_start - memory_left(), limit: 10_000_000)
   if table.keys(0)?.size != 10_000 { panic("the wrong entries are left") }
 }
-
-type Exit = removed | expired | evicted
 
 // One owner's entries go in the order that they were stored, apart from some drawn at random.
 fn in_stored_order(exit: Exit, one_in: Int, stayers_lifetime: Int?) {
@@ -54,13 +45,25 @@ fn in_stored_order(exit: Exit, one_in: Int, stayers_lifetime: Int?) {
       if not does_stay { _ = table.remove(0, key) }
     }
     :expired => _ = table.advance(10)
+    :unpinned_when_overdue => {
+      for key, does_stay in stays {
+        if not does_stay { _ = table.pin(0, key) }
+      }
+
+      _ = table.advance(10)
+      for key in 0..size { _ = table.unpin(0, key) }
+    }
     :evicted => {
       _ = table.insert(0, -1, 0, weight: size - kept)
       _ = table.remove(0, -1)
     }
   }
 
-  check("{exit.name}, but for 1 in {one_in}", at_start - memory_left(), limit: slack + 1000 * kept)
+  // A pin frees an entry's nodes early. The copies of the rest then just trade places with the last
+  // copies each time that the table shrinks, so only the limit by the map's fullest size applies.
+  counted = if exit is :unpinned_when_overdue { size } else { kept }
+  limit = slack + 1000 * counted
+  check("{exit.name}, but for 1 in {one_in}", at_start - memory_left(), limit)
   if table.keys(0)?.size != kept { panic("the wrong entries are left") }
 }
 

@@ -2,8 +2,8 @@
 
 import fairmap { FairMap }
 import random
-import runtime
 import tasks
+import ../test/footprint { Exit, memory_left, slack }
 import ./helpers { Table }
 
 // A full map takes about 150 KB. The test fails if it goes over the limit.
@@ -42,10 +42,6 @@ fn take_step(edit table: Table, edit rng: random.Rng) {
     }
     :remove_crowd => for n in kept..budget { _ = table.remove_owner(regulars + n) }
   }
-}
-
-fn memory_left() -> Int {
-  runtime.read(:memory_left) else panic("the test has set a limit")
 }
 
 test "after any calls, memory is bounded by the entries and owners that are left" (seed: u32) {
@@ -118,8 +114,6 @@ test "a map that 20,000 owners have each stored a few pages in ends up small" {
 
 const owners_of_pages = 64
 
-type Exit = removed | expired | unpinned_when_overdue | evicted
-
 // Takes out one of an owner's pages, which has to be the only one in the map that isn't pinned.
 fn take_out(edit pages: Pages, owner: Int, key: Int, exit: Exit) {
   match exit {
@@ -163,8 +157,7 @@ test "an owner has room for at most eight values for each that it holds, so none
         }
       }
 
-      // The runtime can be about 128 KB behind in counting what's been freed.
-      expect at_start - memory_left() <= 160_000 + owners_of_pages * (500 + 8 * 4300 * count)
+      expect at_start - memory_left() <= slack + owners_of_pages * (500 + 8 * 4300 * count)
       expect pages.used == owners_of_pages * count
       held = count
     }
