@@ -8,7 +8,7 @@ fn checked_height(tree: Tree<Int>) -> Int {
   node.height
 }
 
-test "it finds what a search of a sorted list finds, and stays balanced" (seed: u32) {
+test "a queue finds what a search of a sorted list finds, and stays balanced" (seed: u32) {
   var rng = random.new(seed), queue = Queue<Int>.new(), model = List<Candidate<Int>>()
   for arrival in 0..150 {
     if model.size > 0 and rng.below(5) < 2 {

@@ -458,13 +458,13 @@ fn compare_small<Owner: Numbered + Key + Copy, K: Numbered + Key + Copy, V: Numb
   }
 }
 
-test "it does what the model does" (seed: u32) { compare_small<Int, Int, Int>(seed) }
+test "a small map agrees with the model" (seed: u32) { compare_small<Int, Int, Int>(seed) }
 
-test "it does so with text owners, record keys and values that can't be copied" (seed: u32) {
+test "a map with text owners, record keys and unique values agrees with the model" (seed: u32) {
   compare_small<Text, Page, Ticket>(seed)
 }
 
-test "it does so as entries expire, from time 0 or up to the largest Int" (seed: u32) {
+test "expiry agrees with the model, from time 0 or up to the largest Int" (seed: u32) {
   compare_small<Text, Page, Ticket>(seed, longest_limit: 6, start: each(0, Int.max_value() - 10))
 }
 
@@ -482,7 +482,7 @@ fn compare_large(seed: u32, budget: Size, scale: Scale, evictions: Int, expiries
   pair.expect_same()
 }
 
-test "it does so with the largest budget, and extreme weights and importances" (seed: u32) {
+test "the largest budget, with extreme weights and importances, agrees with the model" (seed: u32) {
   budget = Size.largest()
   scale = Scale {
     owners: 12,
@@ -495,13 +495,13 @@ test "it does so with the largest budget, and extreme weights and importances" (
   compare_large(seed, budget, scale, evictions: 30)
 }
 
-test "it does so when each owner has hundreds of entries" (seed: u32) {
+test "a map with hundreds of entries for each owner agrees with the model" (seed: u32) {
   importances = List.filled_by(50, n => n)
   scale = Scale { owners: 3, keys: 1000, largest_share: 3000, heaviest: 20, importances }
   compare_large(seed, budget: 6000, scale, evictions: 200)
 }
 
-test "it does so with hundreds of deadlines, among a few owners or many" (seed: u32) {
+test "hundreds of deadlines, among a few owners or many, agree with the model" (seed: u32) {
   owners = each(3, 100)
   scale = Scale {
     owners,
@@ -516,7 +516,7 @@ test "it does so with hundreds of deadlines, among a few owners or many" (seed: 
 }
 
 // The ranking of owners is kept in blocks of up to 512, so this needs more than one.
-test "it does so with 3,000 owners" {
+test "a map of 3,000 owners agrees with the model" {
   set_time_limit(120s)
   scale = Scale { owners: 3000, keys: 3, largest_share: 4, heaviest: 5, importances: [0, 1] }
   compare_large(seed: 1, budget: 12_000, scale, evictions: 400)

@@ -36,7 +36,7 @@ test "an eviction takes logarithmic work, with one owner to take from or many" {
   })
 }
 
-test "so does passing over the entries that a guarantee protects" {
+test "passing over the entries that a guarantee protects takes logarithmic work" {
   expect_logarithmic(size => {
     var table = Table.new(2 * size + 1)
     table.set_owner(0, share: 2 * size, guarantee: 2 * size)
@@ -47,7 +47,7 @@ test "so does passing over the entries that a guarantee protects" {
   })
 }
 
-test "so do pinning, reranking and removing, with the memory that's freed on the way" {
+test "pinning, reranking and removing take logarithmic work, with the memory that they free" {
   has_many_owners = each(false, true)
   expect_logarithmic(size => {
     owners = if has_many_owners { size } else { 1 }

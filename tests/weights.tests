@@ -39,7 +39,7 @@ test "a change of weight restarts neither limit" {
   expect cache.advance(25) is [gone] and gone.key == "s" and gone.entry.weight == 30
 }
 
-test "the entry keeps its place in the order of eviction" {
+test "a reweighed entry keeps its place in the order of eviction" {
   var cache = ann_and_bob()
   for key in ["a", "b", "c"] { store(edit cache, "ann", key, 20) }
   expect reweigh(edit cache, "a", 30).is_empty()
@@ -56,7 +56,7 @@ test "room for a heavier entry comes from the owner furthest over its share" {
   expect cache.used == 90
 }
 
-test "the entry isn't evicted to make room for itself, though it's the least important" {
+test "a heavier entry isn't evicted to make room for itself, though it's the least important" {
   var cache = ann_and_bob()
   store(edit cache, "ann", "a", 25)
   store(edit cache, "ann", "b", 25, importance: 1)
@@ -66,7 +66,7 @@ test "the entry isn't evicted to make room for itself, though it's the least imp
   expect cache.entry("ann", "a")?.weight == 40
 }
 
-test "a refusal changes nothing, and a missing entry is reported before any refusal" {
+test "a refused weight changes nothing, and a missing entry is reported before any refusal" {
   var cache = ann_and_bob()
   cache.set_owner("ann", share: 100)
   cache.set_owner("bob", share: 50, guarantee: 50)
@@ -84,7 +84,7 @@ test "a refusal changes nothing, and a missing entry is reported before any refu
   expect cache.used == 90
 }
 
-test "an overdue entry can be changed, and stays overdue" {
+test "an overdue entry's weight can be changed, and stays overdue" {
   var cache = ann_and_bob()
   expect cache.insert("ann", "a", "a", 10, lifetime: 5) is :stored([], _)
   expect cache.pin("ann", "a") and cache.advance(8).is_empty()
