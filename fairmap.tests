@@ -1,6 +1,6 @@
 // Owners, insertions, evictions and pins. The other tests are in tests/.
 
-import ./tests/helpers { cache_of, fill, put }
+import ./tests/helpers { cache_of, fill, put, store }
 
 test "an owner may use idle space far beyond its share" {
   var cache = cache_of(10, [("ann", 1, 0), ("bob", 9, 9)])
@@ -50,6 +50,12 @@ test "guarantees have to fit in their shares, and together in the budget" {
   expect cache.owners() == ["ann"]
   cache.set_owner("ann", 20, 10)
   expect cache.guaranteed == 10
+}
+
+test "a guarantee that's left out of new terms isn't kept" {
+  var cache = cache_of(100, [("ann", 50, 40)])
+  cache.set_owner("ann", share: 60)
+  expect cache.usage("ann")?.guarantee == 0 and cache.guaranteed == 0
 }
 
 test "removing an owner hands back its entries, and frees its guarantee" {
@@ -136,6 +142,22 @@ test "new terms evict nothing, and apply to the next insertion" {
   cache.set_owner("ann", 0)
   expect cache.used == 4
   expect put(edit cache, "cy", "c1", 1) == ["a1"]
+}
+
+test "a plan puts nothing back, even if its last eviction would have been enough" {
+  var cache = cache_of(100, [("hog", 50, 0), ("ann", 10, 0)])
+  fill(edit cache, "hog", [50])
+  fill(edit cache, "ann", List.filled(5, 10))
+  expect put(edit cache, "hog", "h2", 25) == ["a1", "a2", "h1"]
+  expect cache.used == 55
+}
+
+test "an owner's own insertion can leave it below its guarantee" {
+  var cache = cache_of(100, [("ann", 50, 50), ("bob", 50, 0)])
+  store(edit cache, "ann", "a1", 50, importance: 9)
+  fill(edit cache, "bob", [50])
+  expect put(edit cache, "ann", "a2", 1) == ["a1"]
+  expect cache.usage("ann")?.used == 1
 }
 
 test "the largest budget, shares and weights don't overflow" {

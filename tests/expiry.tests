@@ -1,7 +1,7 @@
 // Deadlines and the clock, as a caller sees them.
 
 import fairmap { LifetimeNotPositive }
-import ./helpers { Cache, advance, ann_and_bob, deadline_of, store }
+import ./helpers { Cache, Table, advance, ann_and_bob, cache_of, deadline_of, store }
 
 const largest = Int.max_value()
 
@@ -138,6 +138,63 @@ test "a renewal checks its limits first, and with neither it clears the deadline
   store(edit cache, "ann", "a", 10, lifetime: 9, idle: 5)
   expect cache.renew("ann", "a") and cache.next_deadline() is none
   expect cache.touch("ann", "a") and advance(edit cache, largest).is_empty()
+}
+
+test "a renewal doesn't keep a limit that's left out" {
+  var cache = cache_of(100, [("ann", 60, 0)])
+  store(edit cache, "ann", "a", 1, lifetime: 10)
+  expect cache.renew("ann", "a", idle: 8)
+  expect advance(edit cache, 7).is_empty() and cache.touch("ann", "a")
+  expect deadline_of(cache, "a") == 15
+  expect advance(edit cache, 14).is_empty() and advance(edit cache, 15) == ["a"]
+}
+
+test "a renewal keeps an entry's turn among those with the same deadline" {
+  var cache = cache_of(100, [("ann", 50, 0)])
+  store(edit cache, "ann", "a", 10, lifetime: 5)
+  store(edit cache, "ann", "b", 10, lifetime: 10)
+  expect cache.renew("ann", "a", lifetime: 10)
+  expect advance(edit cache, 10) == ["a", "b"]
+}
+
+test "an overdue entry stays overdue if it's pinned again, reranked or refused a replacement" {
+  var cache = cache_of(100, [("ann", 50, 0)])
+  store(edit cache, "ann", "a", 10, lifetime: 5)
+  expect cache.pin("ann", "a") and advance(edit cache, 8).is_empty()
+  expect cache.pin("ann", "a") and cache.set_importance("ann", "a", 7)
+  expect cache.insert("ann", "a", "new", 51, lifetime: 100) is :refused(:pins_over_share, "new")
+  expect deadline_of(cache, "a") == 5 and not cache.touch("ann", "a")
+  expect cache.unpin("ann", "a") is :expired(entry) and entry.value == "a"
+}
+
+test "an owner keeps its turn in a tie when its terms change, and not when it's added again" {
+  var cache = cache_of(100, [("ann", 10, 0), ("bob", 10, 0), ("cy", 80, 0)])
+  is_added_again = each(false, true)
+  if is_added_again { _ = cache.remove_owner("ann") } else { cache.set_owner("ann", share: 20) }
+
+  cache.set_owner("ann", share: 10)
+  for owner in ["bob", "ann"] { store(edit cache, owner, owner, 50, lifetime: 10) }
+  (first, second) = if is_added_again { ("bob", "ann") } else { ("ann", "bob") }
+  expect cache.would_evict("cy", "c", 1) == [(first, first)]
+  expect advance(edit cache, 10) == [first, second]
+}
+
+test "packing an owner changes neither the order of eviction nor that of expiry" {
+  (ann, bob) = (0, 1)
+  var table = Table.new(100)
+  table.set_owner(ann, share: 50)
+  table.set_owner(bob, share: 100)
+  for key in 0..100 {
+    expect table.insert(ann, key, key, 1, lifetime: 10) is :stored([], _)
+  }
+
+  expect table.touch(ann, 0) and table.set_importance(ann, 99, -1)
+  for key in 0..100 {
+    if key is not 0 | 30 | 60 | 99 { expect table.remove(ann, key) is not none }
+  }
+
+  expect table.would_evict(bob, 0, 100) == [(ann, 99), (ann, 30), (ann, 60), (ann, 0)]
+  expect table.advance(10).map(gone => gone.key) == [30, 60, 99, 0]
 }
 
 // Does what README.md says to do before a request, after a long pause. Returns what each step
