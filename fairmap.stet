@@ -101,7 +101,7 @@ pub type FairMap<Owner: Key + Copy + Owned, K: Key + Copy + Owned, V: Owned> {
   // The schedule lists just the owners that have an entry that could expire, by their earliest.
   claim every slot: Slot<Owner> {
     @schedule.has(slot)
-      == (@accounts.get(slot.item) is some(account) and account.next_due() == slot.due)
+      == (@accounts.get(slot.key) is some(account) and account.next_due() == slot.due)
   }
   claim @schedule.count() <= @accounts.entry_list().count(pair => pair.value.next_due() is not none)
   // Only a pinned entry is ever in the map at its deadline, or after it.
@@ -771,7 +771,7 @@ fn FairMap.next_to_expire(self) -> (Owner, K) {
   claim @expires_first(result.0, result.1)
 
   proof is_fully_scheduled(self)
-  owner = @schedule.first_item() else never
+  owner = @schedule.first_key() else never
   (owner, @accounts[owner].next_to_expire() else never)
 }
 
@@ -1119,6 +1119,6 @@ proof fn is_fully_scheduled<Owner: Key + Copy + Owned, K: Key + Copy + Owned, V:
   map: FairMap<Owner, K, V>,
 ) {
   claim every owner, account in map.accounts {
-    if account.next_due() is some(due) { map.schedule.has(Slot { item: owner, due }) }
+    if account.next_due() is some(due) { map.schedule.has(Slot { key: owner, due }) }
   }
 }

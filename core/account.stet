@@ -2,7 +2,7 @@
 
 import ./deadlines { Limits, Time }
 import ./memory { shrink_if_sparse }
-import ./queue { Candidate, Queue, Rank, Weight }
+import ./queue { Item, Queue, Weight }
 import ./schedule { Due, Schedule, Slot }
 import ./standings { Standing }
 
@@ -16,6 +16,15 @@ pub type Entry<V: Owned> {
   limits: Limits,
   arrival: Int,
 }
+
+// An entry's place in the order of eviction. The least important goes first, and of those the
+// oldest.
+pub data Rank { importance: Int, arrival: Int }
+
+pub Rank is Ordered
+
+// An entry that may be evicted.
+pub type Candidate<K: Key + Owned> = Item<K, Rank>
 
 fn rank_of<V: Owned>(entry: Entry<V>) -> Rank {
   Rank { importance: entry.importance, arrival: entry.arrival }
@@ -34,8 +43,8 @@ pub type Account<K: Key + Copy + Owned, V: Owned> {
   pub readonly used: Size = 0,
   pub readonly pinned: Size = 0,  // The part of `used` that's pinned.
   pub readonly entries: Map<K, Entry<V>> = Map(),
-  pub readonly queue: Queue<K> = Queue.new(),  // The entries that aren't pinned.
-  schedule: Schedule<K> = Schedule.new(),      // Those of them that have a deadline.
+  pub readonly queue: Queue<K, Rank> = Queue.new(),  // The entries that aren't pinned.
+  schedule: Schedule<K> = Schedule.new(),            // Those of them that have a deadline.
   arrivals: Int = 0,
   peak_entries: Size = 0,
 }
@@ -45,7 +54,7 @@ pub type Account<K: Key + Copy + Owned, V: Owned> {
   claim every candidate: Candidate<K> { @queue.has(candidate) == describes(@entries, candidate) }
   claim @queue.count() <= @entries.entry_list().count(pair => not pair.value.is_pinned)
   claim every slot: Slot<K> {
-    @schedule.has(slot) == (@entries.get(slot.item) is some(entry) and due_of(entry) == slot.due)
+    @schedule.has(slot) == (@entries.get(slot.key) is some(entry) and due_of(entry) == slot.due)
   }
   claim @schedule.count() <= @entries.entry_list().count(pair => due_of(pair.value) is not none)
   // No deadline is after the end of its entry's lifetime.
@@ -86,7 +95,7 @@ pub fn Account.add(
   if is_pinned {
     @pinned += weight
   } else {
-    @queue.add(Candidate { key, rank: rank_of(entry), weight })
+    @queue.add(Candidate<K> { key, rank: rank_of(entry), weight })
   }
 
   @schedule.update(key, none, due_of(entry))
@@ -132,7 +141,7 @@ pub fn Account.mark(edit self, key: K, importance: Int, is_pinned: Bool) {
   if is_pinned {
     @pinned += entry.weight
   } else {
-    @queue.add(Candidate { key, rank: rank_of(entry), weight: entry.weight })
+    @queue.add(Candidate<K> { key, rank: rank_of(entry), weight: entry.weight })
   }
 }
 
@@ -149,7 +158,7 @@ pub fn Account.reweigh(edit self, key: K, weight: Weight) {
     @pinned += growth
   } else {
     @queue.remove(rank_of(entry))
-    @queue.add(Candidate { key, rank: rank_of(entry), weight })
+    @queue.add(Candidate<K> { key, rank: rank_of(entry), weight })
   }
 }
 
@@ -208,7 +217,7 @@ pub fn Account.may_add_to_pins(self, growth: Int) -> Bool { growth <= max(@share
 pub fn Account.standing(self) -> Standing? {
   claim every standing: Standing { (result == standing) == @stands_at(standing) }
 
-  _ = try @queue.first(none, @used - @guarantee)
+  _ = try @queue.find(none, @used - @guarantee)
   Standing { spare: @share - @used, joined: @joined }
 }
 
@@ -234,7 +243,7 @@ pub fn Account.next_to_expire(self) -> K? {
   }
 
   proof is_fully_scheduled(self)
-  @schedule.first_item()
+  @schedule.first_key()
 }
 
 pub fn Account.into_entries(take self) -> Map<K, Entry<V>> { take @entries }
@@ -281,7 +290,7 @@ pub spec fn describes<K: Key + Owned, V: Owned>(
 }
 
 pub spec fn as_candidate<K: Key + Copy + Owned, V: Owned>(key: K, entry: Entry<V>) -> Candidate<K> {
-  Candidate {
+  Candidate<K> {
     key,
     rank: Rank { importance: entry.importance, arrival: entry.arrival },
     weight: entry.weight,
@@ -305,6 +314,6 @@ proof fn is_queued_unless_pinned<K: Key + Copy + Owned, V: Owned>(account: Accou
 
 proof fn is_fully_scheduled<K: Key + Copy + Owned, V: Owned>(account: Account<K, V>) {
   claim every key, entry in account.entries {
-    if due_of(entry) is some(due) { account.schedule.has(Slot { item: key, due }) }
+    if due_of(entry) is some(due) { account.schedule.has(Slot { key, due }) }
   }
 }

@@ -3,8 +3,8 @@
 
 part proofs/planner
 
-import ./account { Account, describes }
-import ./queue { Candidate, Rank, Weight, qualifies }
+import ./account { Account, Candidate, Rank, describes }
+import ./queue { Weight, qualifies }
 import ./rules { Insertion, hopeless_gets_stuck, stuck_never_fits }
 import ./standings { Rival, Rivals, Standing, Standings }
 
@@ -168,7 +168,7 @@ fn next_spare<K: Key + Copy + Owned, V: Owned>(
   claim (result is not none) == can_spare(account, loss)
   claim if result is some(found) { is_first_spare(account, loss, found) }
 
-  account.queue.first(loss.last, account.used - loss.weight - account.guarantee)
+  account.queue.find(loss.last, account.used - loss.weight - account.guarantee)
 }
 
 // Returns the next entry that the inserter can give up. The one that it's replacing isn't among
@@ -192,9 +192,9 @@ fn next_own<K: Key + Copy + Owned, V: Owned>(
     }
   }
 
-  candidate = try account.queue.first(loss.last, account.used)
+  candidate = try account.queue.find(loss.last, account.used)
   if candidate.key != replaced { return candidate }
-  account.queue.first(candidate.rank, account.used)
+  account.queue.find(candidate.rank, account.used)
 }
 
 // A plan stops once it has freed enough, which is at most a budget and one more entry.

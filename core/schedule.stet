@@ -1,80 +1,74 @@
-// Items in the order that they fall due. Each owner has a schedule of its keys, and the map has one
-// of its owners, so finding what expires next never visits an owner that has nothing due.
+// Keys in the order that they fall due. Each owner has a schedule of its entries, and the map has
+// one of its owners, so finding what expires next never visits an owner that has nothing due.
 
-import ./queue { Candidate, Queue, Rank }
+import ./queue { Item, Queue }
 
-// Of two items with the same deadline, the one with the lower turn comes first.
+// Of two keys with the same deadline, the one with the lower turn comes first.
 pub data Due { deadline: Int, turn: Int }
 
 pub Due is Ordered
 
-// It's a Queue in which an item's importance is its deadline, and every weight is 1. A SortedMap
-// would keep some of the memory of the items that had left it.
-pub type Schedule<Item: Key + Copy + Owned> { queue: Queue<Item> = Queue.new() }
-  claim every candidate: Candidate<Item> {
-    if @queue.has(candidate) { candidate.weight == 1 }
+// Nothing is passed over for its weight here, so every weight is 1. A SortedMap would need none,
+// but it would keep some of the memory of the keys that had left it.
+pub type Schedule<K: Key + Copy + Owned> { queue: Queue<K, Due> = Queue.new() }
+  claim every item: Item<K, Due> {
+    if @queue.has(item) { item.weight == 1 }
   }
 
-pub data Slot<Item: Owned> { item: Item, due: Due }
+pub data Slot<K: Owned> { key: K, due: Due }
 
-pub fn Schedule.new() -> Schedule<Item> {
-  claim result.count() == 0 and every slot: Slot<Item> { not result.has(slot) }
+pub fn Schedule.new() -> Schedule<K> {
+  claim result.count() == 0 and every slot: Slot<K> { not result.has(slot) }
 
   Schedule {}
 }
 
-// Adds, moves or removes an item. One that's never due isn't listed.
-pub fn Schedule.update(edit self, item: Item, was: Due?, now: Due?) {
-  proved require if was is some(due) { @has(Slot { item, due }) }
-  proved require every slot: Slot<Item> {
+// Adds, moves or removes a key. One that's never due isn't listed.
+pub fn Schedule.update(edit self, key: K, was: Due?, now: Due?) {
+  proved require if was is some(due) { @has(Slot { key, due }) }
+  proved require every slot: Slot<K> {
     if @has(slot) and slot.due == now { was == now }
   }
 
   proved require @count() < Size.largest()
   claim @count() + count_of(was) <= (old self).count() + count_of(now)
-  claim every slot: Slot<Item> {
+  claim every slot: Slot<K> {
     @has(slot)
       == if was == now {
         (old self).has(slot)
       } else if slot.due == now {
-        slot.item == item
+        slot.key == key
       } else {
         slot.due != was and (old self).has(slot)
       }
   }
 
-  prove every other: Candidate<Item> {
-    if @queue.has(other) { @has(Slot { item: other.key, due: as_due(other.rank) }) }
+  prove every other: Item<K, Due> {
+    if @queue.has(other) { @has(Slot { key: other.key, due: other.rank }) }
   }
 
   if was == now { return }
-  if was is some(due) { @queue.remove(as_rank(due)) }
-  if now is some(due) {
-    @queue.add(Candidate { key: item, rank: as_rank(due), weight: 1 })
-  }
+  if was is some(due) { @queue.remove(due) }
+  if now is some(due) { @queue.add(Item { key, rank: due, weight: 1 }) }
 }
 
 pub fn Schedule.first_due(self) -> Due? {
-  claim (result is none) == (@first_item() is none)
-  claim if result is some(due) and @first_item() is some(item) { @has(Slot { item, due }) }
-  claim every slot: Slot<Item> {
+  claim (result is none) == (@first_key() is none)
+  claim if result is some(due) and @first_key() is some(key) { @has(Slot { key, due }) }
+  claim every slot: Slot<K> {
     if @has(slot) { result is some(due) and due <= slot.due }
   }
 
-  as_due((try @queue.first(none, 1)).rank)
+  @queue.first()?.rank
 }
 
-pub fn Schedule.first_item(self) -> read Item? { (try @queue.first(none, 1)).key }
-
-fn as_rank(due: Due) -> Rank { Rank { importance: due.deadline, arrival: due.turn } }
-
-fn as_due(rank: Rank) -> Due { Due { deadline: rank.importance, turn: rank.arrival } }
+pub fn Schedule.first_key(self) -> read K? { (try @queue.first()).key }
 
 // The claims above are written in terms of these definitions.
 
-pub spec fn Schedule.has(self, slot: Slot<Item>) -> Bool {
+pub spec fn Schedule.has(self, slot: Slot<K>) -> Bool {
   opaque
-  @queue.has(Candidate { key: slot.item, rank: as_rank(slot.due), weight: 1 })
+  @queue.has(Item { key: slot.key, rank: slot.due, weight: 1 })
 }
 
 pub spec fn Schedule.count(self) -> Int { @queue.count() }
