@@ -92,12 +92,7 @@ pub fn Account.add(
 
   deadline = limits.deadline(now)
   entry = Entry { value, weight, importance, is_pinned, deadline, limits, arrival: @arrivals }
-  if is_pinned {
-    @pinned += weight
-  } else {
-    @queue.add(Candidate<K> { key, rank: rank_of(entry), weight })
-  }
-
+  enlist(edit @queue, edit @pinned, key, entry)
   @schedule.update(key, none, due_of(entry))
   @entries[key] = entry
   @used += weight
@@ -115,14 +110,13 @@ pub fn Account.remove(edit self, key: K) -> Entry<V>? {
   entry
 }
 
-// Removes an entry, and keeps the room that it had in the table.
+// Removes an entry, and leaves the table its room. `remove` may give that back.
 fn Account.take_out(edit self, key: K) -> Entry<V>? {
   proof is_queued_unless_pinned(self, key)
   entry = try @entries.swap_remove(key)
-  @queue.remove(rank_of(entry))
+  delist(edit @queue, edit @pinned, entry)
   @schedule.update(key, due_of(entry), none)
   @used -= entry.weight
-  if entry.is_pinned { @pinned -= entry.weight }
   entry
 }
 
@@ -132,34 +126,24 @@ pub fn Account.mark(edit self, key: K, importance: Int, is_pinned: Bool) {
 
   proof is_queued_unless_pinned(self, key)
   edit entry = @entries[key]
-  @queue.remove(rank_of(entry))
-  if entry.is_pinned { @pinned -= entry.weight }
-  was_due = due_of(entry)
+  before = due_of(entry)
+  delist(edit @queue, edit @pinned, entry)
   entry.importance = importance
   entry.is_pinned = is_pinned
-  @schedule.update(key, was_due, due_of(entry))
-  if is_pinned {
-    @pinned += entry.weight
-  } else {
-    @queue.add(Candidate<K> { key, rank: rank_of(entry), weight: entry.weight })
-  }
+  enlist(edit @queue, edit @pinned, key, entry)
+  @schedule.update(key, before, due_of(entry))
 }
 
-// Changes an entry's weight. It keeps its place in the queue and in the schedule.
+// Changes an entry's weight. It keeps its rank, and the schedule doesn't depend on weights.
 pub fn Account.reweigh(edit self, key: K, weight: Weight) {
   proved require @entries.has(key) and @used - @weight_of(key) + weight <= Size.largest()
 
   proof is_queued_unless_pinned(self, key)
   edit entry = @entries[key]
-  growth = weight - entry.weight
+  delist(edit @queue, edit @pinned, entry)
+  @used += weight - entry.weight
   entry.weight = weight
-  @used += growth
-  if entry.is_pinned {
-    @pinned += growth
-  } else {
-    @queue.remove(rank_of(entry))
-    @queue.add(Candidate<K> { key, rank: rank_of(entry), weight })
-  }
+  enlist(edit @queue, edit @pinned, key, entry)
 }
 
 // Makes an entry the newest, and restarts its idle limit.
@@ -178,20 +162,48 @@ pub fn Account.touch(edit self, key: K, now: Time) {
     )
 
   proof is_queued_unless_pinned(self, key)
+
+  // The entry goes straight back, so this mustn't call `remove`. That would free the table of an
+  // owner with one entry, only to allocate it again, on every touch.
   entry = @take_out(key) else never
   @add(key, take entry.value, entry.weight, entry.importance, entry.is_pinned, entry.limits, now)
   proof is_queued_unless_pinned(self, key)
 }
 
-// Replaces an entry's limits. It keeps its age.
+// Replaces an entry's limits. It keeps its age, and the queue doesn't depend on deadlines.
 pub fn Account.renew(edit self, key: K, limits: Limits, now: Time) {
   proved require @entries.has(key)
 
   edit entry = @entries[key]
-  was_due = due_of(entry)
+  before = due_of(entry)
   entry.limits = limits
   entry.deadline = limits.deadline(now)
-  @schedule.update(key, was_due, due_of(entry))
+  @schedule.update(key, before, due_of(entry))
+}
+
+// Every entry is counted in just one place: the pinned weight if it's pinned, and otherwise the
+// queue. A change to an entry's weight, rank or pin goes between `delist` and `enlist`. They take
+// fields and not the account, whose claims don't hold in between, and they're inline so that each
+// call is proved with what its caller knows.
+inline fn enlist<K: Key + Copy + Owned, V: Owned>(
+  edit queue: Queue<K, Rank>,
+  edit pinned: Size,
+  key: K,
+  entry: Entry<V>,
+) {
+  if entry.is_pinned {
+    pinned += entry.weight
+  } else {
+    queue.add(Candidate<K> { key, rank: rank_of(entry), weight: entry.weight })
+  }
+}
+
+inline fn delist<K: Key + Copy + Owned, V: Owned>(
+  edit queue: Queue<K, Rank>,
+  edit pinned: Size,
+  entry: Entry<V>,
+) {
+  if entry.is_pinned { pinned -= entry.weight } else { queue.remove(rank_of(entry)) }
 }
 
 pub fn Account.value_of(self, key: K) -> edit V? { (try @entries.get(key)).value }
