@@ -229,7 +229,7 @@ pub fn Account.may_add_to_pins(self, growth: Int) -> Bool { growth <= max(@share
 pub fn Account.standing(self) -> Standing? {
   claim every standing: Standing { (result == standing) == @stands_at(standing) }
 
-  _ = try @queue.find(none, @used - @guarantee)
+  if not @queue.has_any_within(@used - @guarantee) { return none }
   Standing { spare: @share - @used, joined: @joined }
 }
 

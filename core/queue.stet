@@ -81,6 +81,15 @@ pub fn Queue.find(self, after: Rank?, limit: Int) -> read Item<K, Rank>? {
   find_in(@root, after, limit)
 }
 
+// Says whether any item weighs at most `limit`, in constant time.
+pub fn Queue.has_any_within(self, limit: Int) -> Bool {
+  claim result == @has_any(none, limit)
+
+  proof none_is_lighter(@root)
+  proof one_is_lightest(@root)
+  @root is some(node) and node.lightest <= limit
+}
+
 fn first_in<K: Key + Owned, Rank: Ordered + Plain>(tree: Tree<K, Rank>) -> read Item<K, Rank>? {
   proved require is_ordered(tree)
   claim if result is some(found) { holds(tree, found) }
@@ -354,5 +363,18 @@ proof fn none_is_lighter<K: Key + Owned, Rank: Ordered + Plain>(tree: Tree<K, Ra
   if tree is some(node) {
     none_is_lighter(node.left)
     none_is_lighter(node.right)
+  }
+}
+
+proof fn one_is_lightest<K: Key + Owned, Rank: Ordered + Plain>(tree: Tree<K, Rank>) {
+  require is_summarized(tree)
+  claim if tree is some(node) {
+    any item: Item<K, Rank> { holds(tree, item) and item.weight == node.lightest }
+  }
+
+  if tree is some(node) {
+    one_is_lightest(node.left)
+    one_is_lightest(node.right)
+    prove holds(tree, node.item)
   }
 }

@@ -26,6 +26,7 @@ test "a queue finds what a search of a sorted list finds, and stays balanced" (s
     expect queue.first() == model.first()
     limit = rng.below(22)
     expect queue.find(none, limit) == model.first_where(each => each.weight <= limit)
+    expect queue.has_any_within(limit) == model.any(each => each.weight <= limit)
     if model.size > 0 {
       at = rng.below(model.size)
       expect queue.find(model[at].rank, limit)
