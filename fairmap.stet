@@ -15,11 +15,11 @@ import ./core/memory { shrink_if_sparse }
 import ./core/planner {
   Request, Victim, are_current, are_evictable, is_allowed, never_tie, taken_from, weight_of,
 }
+import ./core/roster { Listing, Roster }
 import ./core/rules {
   Insertion, losses_add_up, none_jumped_the_queue, stuck_has_no_giver, stuck_leaves_little,
 }
-import ./core/schedule { Schedule, Slot }
-import ./core/standings { Standings }
+import ./core/schedule { Slot }
 import ./core/queue
 
 // The weight of a stored entry, which is at least 1.
@@ -83,8 +83,7 @@ pub type FairMap<Owner: Key + Copy + Owned, K: Key + Copy + Owned, V: Owned> {
   pub readonly guaranteed: Size = 0,  // The sum of all the guarantees.
   pub readonly now: Int = 0,          // The time, in the caller's unit. Only `advance` moves it.
   accounts: Map<Owner, Account<K, V>> = Map(),
-  standings: Standings<Owner> = Standings.new(),
-  schedule: Schedule<Owner> = Schedule.new(),
+  roster: Roster<Owner> = Roster {},
   joins: Int = 0,
   peak_accounts: Size = 0,
 }
@@ -94,16 +93,17 @@ pub type FairMap<Owner: Key + Copy + Owned, K: Key + Copy + Owned, V: Owned> {
   claim @guaranteed <= @budget
   claim @guaranteed == @accounts.entry_list().sum(pair => pair.value.guarantee)
   // The ranking of owners is never stale.
-  claim are_current(@standings, @accounts)
+  claim are_current(@roster.standings, @accounts)
   // No two owners tie in it.
   claim every _, account in @accounts { account.joined < @joins }
   claim never_tie(@accounts)
   // The schedule lists just the owners that have an entry that could expire, by their earliest.
   claim every slot: Slot<Owner> {
-    @schedule.has(slot)
+    @roster.schedule.has(slot)
       == (@accounts.get(slot.key) is some(account) and account.next_due() == slot.due)
   }
-  claim @schedule.count() <= @accounts.entry_list().count(pair => pair.value.next_due() is not none)
+  claim @roster.schedule.count()
+    <= @accounts.entry_list().count(pair => pair.value.next_due() is not none)
   // Only a pinned entry is ever in the map at its deadline, or after it.
   claim every _, account in @accounts {
     every _, entry in account.entries {
@@ -131,7 +131,7 @@ pub fn FairMap.set_owner(edit self, owner: Owner, share: Size, guarantee: Size =
       or old @guaranteed - ((old self).usage(owner)?.guarantee else 0) + guarantee > @budget)
   claim if fails { identical(self, old self) }
   claim if succeeds {
-    @usage(owner) is some(now) and now.share == share and now.guarantee == guarantee
+    @usage(owner) is some(after) and after.share == share and after.guarantee == guarantee
   }
 
   // In a tie, a new owner gives after all the others, and new terms don't change an owner's turn.
@@ -160,9 +160,9 @@ pub fn FairMap.set_owner(edit self, owner: Owner, share: Size, guarantee: Size =
   }
 
   edit account = @accounts[owner]
-  was = account.standing()
+  before = account.listing()
   account.set_terms(share, guarantee)
-  @standings.update(owner, was, account.standing())
+  @roster.update(owner, before, account.listing())
   @guaranteed = guaranteed
 }
 
@@ -177,8 +177,7 @@ pub fn FairMap.remove_owner(edit self, owner: Owner) -> Map<K, Entry<V>>? {
 
   account = try @accounts.swap_remove(owner)
   _ = shrink_if_sparse(edit @accounts, edit @peak_accounts)
-  @standings.update(owner, account.standing(), none)
-  @schedule.update(owner, account.next_due(), none)
+  @roster.update(owner, account.listing(), Listing {})
   @used -= account.used
   @guaranteed -= account.guarantee
   account.into_entries()
@@ -387,7 +386,7 @@ fn FairMap.plan(
 
   shortfall = @used + growth - @budget
   if shortfall <= 0 { return [] }
-  planner.plan(@accounts, @standings, Request { owner, key, weight }, shortfall)
+  planner.plan(@accounts, @roster.standings, Request { owner, key, weight }, shortfall)
 }
 
 fn FairMap.evict(edit self, victims: [Victim<Owner, K>]) -> List<Evicted<Owner, K, V>> {
@@ -428,10 +427,9 @@ fn FairMap.add(
   claim @differs_only_at(old self, owner, key) and @is_newest(owner, key)
 
   edit account = @accounts[owner]
-  (was, was_due) = (account.standing(), account.next_due())
+  before = account.listing()
   account.add(key, value, weight, importance, is_pinned, limits, @now)
-  @standings.update(owner, was, account.standing())
-  @schedule.update(owner, was_due, account.next_due())
+  @roster.update(owner, before, account.listing())
   @used += weight
 }
 
@@ -548,9 +546,10 @@ fn FairMap.reweigh(edit self, owner: Owner, key: K, weight: Weight) {
   claim @has_reweighed(old self, owner, key, weight) and @differs_only_at(old self, owner, key)
 
   edit account = @accounts[owner]
-  (was, growth) = (account.standing(), weight - account.weight_of(key))
+  growth = weight - account.weight_of(key)
+  before = account.listing()
   account.reweigh(key, weight)
-  @standings.update(owner, was, account.standing())
+  @roster.update(owner, before, account.listing())
   @used += growth
 }
 
@@ -560,10 +559,9 @@ pub fn FairMap.remove(edit self, owner: Owner, key: K) -> Entry<V>? {
   claim @differs_only_at(old self, owner, key)
 
   edit account = try @accounts.get(owner)
-  (was, was_due) = (account.standing(), account.next_due())
+  before = account.listing()
   entry = try account.remove(key)
-  @standings.update(owner, was, account.standing())
-  @schedule.update(owner, was_due, account.next_due())
+  @roster.update(owner, before, account.listing())
   @used -= entry.weight
   entry
 }
@@ -582,8 +580,8 @@ pub fn FairMap.pin(edit self, owner: Owner, key: K) -> Bool fails PinsOverShare 
     result == (@entry(owner, key) is not none) and @differs_only_in_marks(was, owner, key)
   }
 
-  claim if succeeds and @entry(owner, key) is some(now) {
-    now.is_pinned and now.importance == was.entry(owner, key)?.importance
+  claim if succeeds and @entry(owner, key) is some(after) {
+    after.is_pinned and after.importance == was.entry(owner, key)?.importance
   }
 
   entry = @entry(owner, key) else return false
@@ -608,8 +606,8 @@ pub fn FairMap.unpin(edit self, owner: Owner, key: K) -> UnpinOutcome<V> {
     @differs_only_in_marks(was, owner, key)
   }
 
-  claim if @entry(owner, key) is some(now) {
-    not now.is_pinned and now.importance == (old self).entry(owner, key)?.importance
+  claim if @entry(owner, key) is some(after) {
+    not after.is_pinned and after.importance == (old self).entry(owner, key)?.importance
   }
 
   entry = @entry(owner, key) else return :no_such_entry
@@ -621,8 +619,8 @@ pub fn FairMap.unpin(edit self, owner: Owner, key: K) -> UnpinOutcome<V> {
 // Returns false if there's no such entry.
 pub fn FairMap.set_importance(edit self, owner: Owner, key: K, importance: Int) -> Bool {
   claim result == (@entry(owner, key) is not none) and @differs_only_in_marks(old self, owner, key)
-  claim if @entry(owner, key) is some(now) {
-    now.importance == importance and now.is_pinned == (old self).entry(owner, key)?.is_pinned
+  claim if @entry(owner, key) is some(after) {
+    after.importance == importance and after.is_pinned == (old self).entry(owner, key)?.is_pinned
   }
 
   entry = @entry(owner, key) else return false
@@ -633,16 +631,15 @@ pub fn FairMap.set_importance(edit self, owner: Owner, key: K, importance: Int) 
 fn FairMap.mark(edit self, owner: Owner, key: K, importance: Int, is_pinned: Bool) {
   proved require @entry(owner, key) is some(entry)
     and (is_pinned or not has_passed(entry.deadline, @now))
-  claim @entry(owner, key) is some(now)
-    and now.importance == importance
-    and now.is_pinned == is_pinned
+  claim @entry(owner, key) is some(after)
+    and after.importance == importance
+    and after.is_pinned == is_pinned
   claim @differs_only_in_marks(old self, owner, key)
 
   edit account = @accounts[owner]
-  (was, was_due) = (account.standing(), account.next_due())
+  before = account.listing()
   account.mark(key, importance, is_pinned)
-  @standings.update(owner, was, account.standing())
-  @schedule.update(owner, was_due, account.next_due())
+  @roster.update(owner, before, account.listing())
 }
 
 // Records a use. That restarts the entry's idle limit, though not its lifetime, and makes it the
@@ -666,9 +663,9 @@ pub fn FairMap.touch(edit self, owner: Owner, key: K) -> Bool {
   if has_passed(entry.deadline, @now) { return false }
 
   edit account = @accounts[owner]
-  was_due = account.next_due()
+  before = account.listing()
   account.touch(key, @now)
-  @schedule.update(owner, was_due, account.next_due())
+  @roster.update(owner, before, account.listing())
   true
 }
 
@@ -698,9 +695,9 @@ pub fn FairMap.renew(
   if @entry(owner, key) is none { return false }
 
   edit account = @accounts[owner]
-  was_due = account.next_due()
+  before = account.listing()
   account.renew(key, Limits.new(@now, lifetime, idle), @now)
-  @schedule.update(owner, was_due, account.next_due())
+  @roster.update(owner, before, account.listing())
   true
 }
 
@@ -757,21 +754,21 @@ pub fn FairMap.next_deadline(self) -> Int? {
   }
 
   proof is_fully_scheduled(self)
-  proof if @schedule.first_due() is some(due) {
+  proof if @roster.schedule.first_due() is some(due) {
     (owner, key) = @next_to_expire()
     prove @expiry_of(owner, key) == due.deadline
   }
 
-  @schedule.first_due()?.deadline
+  @roster.schedule.first_due()?.deadline
 }
 
 fn FairMap.next_to_expire(self) -> (Owner, K) {
-  proved require @schedule.first_due() is not none
-  claim @expiry_of(result.0, result.1) == @schedule.first_due()?.deadline
+  proved require @roster.schedule.first_due() is not none
+  claim @expiry_of(result.0, result.1) == @roster.schedule.first_due()?.deadline
   claim @expires_first(result.0, result.1)
 
   proof is_fully_scheduled(self)
-  owner = @schedule.first_key() else never
+  owner = @roster.schedule.first_key() else never
   (owner, @accounts[owner].next_to_expire() else never)
 }
 
@@ -1020,13 +1017,13 @@ spec fn FairMap.differs_only_in_marks(
   key: K,
 ) -> Bool {
   @differs_only_at(was, owner, key)
-    and if @entry(owner, key) is some(now) {
+    and if @entry(owner, key) is some(after) {
       was.entry(owner, key) is some(before)
-        and identical(now.value, before.value)
-        and now.weight == before.weight
-        and arrival_of(now) == arrival_of(before)
-        and now.deadline == before.deadline
-        and identical(limits_of(now), limits_of(before))
+        and identical(after.value, before.value)
+        and after.weight == before.weight
+        and arrival_of(after) == arrival_of(before)
+        and after.deadline == before.deadline
+        and identical(limits_of(after), limits_of(before))
     } else {
       was.entry(owner, key) is none
     }
@@ -1075,12 +1072,12 @@ spec fn FairMap.leaves_other_owners(self, was: FairMap<Owner, K, V>, owner: Owne
 spec fn were_evicted<Owner: Key + Copy + Owned, K: Key + Copy + Owned, V: Owned>(
   evicted: [Evicted<Owner, K, V>],
   was: FairMap<Owner, K, V>,
-  now: FairMap<Owner, K, V>,
+  map: FairMap<Owner, K, V>,
 ) -> Bool {
   (every gone in evicted {
     identical(some(gone.entry), was.entry(gone.owner, gone.key))
       and not gone.entry.is_pinned
-      and now.entry(gone.owner, gone.key) is none
+      and map.entry(gone.owner, gone.key) is none
   })
     and every j in 0..evicted.size {
       every i in 0..j {
@@ -1119,6 +1116,6 @@ proof fn is_fully_scheduled<Owner: Key + Copy + Owned, K: Key + Copy + Owned, V:
   map: FairMap<Owner, K, V>,
 ) {
   claim every owner, account in map.accounts {
-    if account.next_due() is some(due) { map.schedule.has(Slot { key: owner, due }) }
+    if account.next_due() is some(due) { map.roster.schedule.has(Slot { key: owner, due }) }
   }
 }

@@ -3,6 +3,7 @@
 import ./deadlines { Limits, Time }
 import ./memory { shrink_if_sparse }
 import ./queue { Item, Queue, Weight }
+import ./roster { Listing }
 import ./schedule { Due, Schedule, Slot }
 import ./standings { Standing }
 
@@ -225,8 +226,10 @@ pub fn Account.unpinned_apart_from(self, key: K) -> Int {
 // and then it may still stay as it is, or fall.
 pub fn Account.may_add_to_pins(self, growth: Int) -> Bool { growth <= max(@share - @pinned, 0) }
 
+pub fn Account.listing(self) -> Listing { Listing { standing: @standing(), due: @next_due() } }
+
 // Returns none if there's no entry that another owner could evict.
-pub fn Account.standing(self) -> Standing? {
+fn Account.standing(self) -> Standing? {
   claim every standing: Standing { (result == standing) == @stands_at(standing) }
 
   if not @queue.has_any_within(@used - @guarantee) { return none }

@@ -24,22 +24,22 @@ pub fn Schedule.new() -> Schedule<K> {
 }
 
 // Adds, moves or removes a key. One that's never due isn't listed.
-pub fn Schedule.update(edit self, key: K, was: Due?, now: Due?) {
-  proved require if was is some(due) { @has(Slot { key, due }) }
+pub fn Schedule.update(edit self, key: K, before: Due?, after: Due?) {
+  proved require if before is some(due) { @has(Slot { key, due }) }
   proved require every slot: Slot<K> {
-    if @has(slot) and slot.due == now { was == now }
+    if @has(slot) and slot.due == after { before == after }
   }
 
   proved require @count() < Size.largest()
-  claim @count() + count_of(was) <= (old self).count() + count_of(now)
+  claim @count() + count_of(before) <= (old self).count() + count_of(after)
   claim every slot: Slot<K> {
     @has(slot)
-      == if was == now {
+      == if before == after {
         (old self).has(slot)
-      } else if slot.due == now {
+      } else if slot.due == after {
         slot.key == key
       } else {
-        slot.due != was and (old self).has(slot)
+        slot.due != before and (old self).has(slot)
       }
   }
 
@@ -47,9 +47,9 @@ pub fn Schedule.update(edit self, key: K, was: Due?, now: Due?) {
     if @queue.has(other) { @has(Slot { key: other.key, due: other.rank }) }
   }
 
-  if was == now { return }
-  if was is some(due) { @queue.remove(due) }
-  if now is some(due) { @queue.add(Item { key, rank: due, weight: 1 }) }
+  if before == after { return }
+  if before is some(due) { @queue.remove(due) }
+  if after is some(due) { @queue.add(Item { key, rank: due, weight: 1 }) }
 }
 
 pub fn Schedule.first_due(self) -> Due? {

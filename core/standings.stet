@@ -20,20 +20,20 @@ pub fn Standings.new() -> Standings<Owner> {
 }
 
 // Moves an owner after its account has changed. One with no standing isn't listed.
-pub fn Standings.update(edit self, owner: Owner, was: Standing?, now: Standing?) {
-  proved require if was is some(standing) { @has(Rival { standing, owner }) }
+pub fn Standings.update(edit self, owner: Owner, before: Standing?, after: Standing?) {
+  proved require if before is some(standing) { @has(Rival { standing, owner }) }
   claim every rival: Rival<Owner> {
     @has(rival)
-      == if rival.standing == now {
+      == if rival.standing == after {
         rival.owner == owner
       } else {
-        rival.standing != was and (old self).has(rival)
+        rival.standing != before and (old self).has(rival)
       }
   }
 
-  if was == now { return }
-  if was is some(standing) { _ = @owners.remove(standing) }
-  if now is some(standing) { _ = @owners.put(standing, owner) }
+  if before == after { return }
+  if before is some(standing) { _ = @owners.remove(standing) }
+  if after is some(standing) { _ = @owners.put(standing, owner) }
 }
 
 // The standings as a plan would leave them, without the owner that the plan is for. It only copies
