@@ -21,6 +21,7 @@ import ./core/rules {
 }
 import ./core/schedule { Slot }
 import ./core/queue
+import ./core/refusal
 
 // The weight of a stored entry, which is at least 1.
 pub type Weight = queue.Weight
@@ -57,7 +58,7 @@ LifetimeNotPositive is Shown {
 }
 
 // Why an insertion or a change of weight was refused. README.md explains each case.
-pub type Refusal = planner.Refusal
+pub type Refusal = refusal.Refusal
 
 // An entry that the map has taken out, to make room or because it expired.
 pub data Evicted<Owner: Owned, K: Owned, V: Owned> { owner: Owner, key: K, entry: Entry<V> }

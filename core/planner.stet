@@ -5,33 +5,9 @@ part proofs/planner
 
 import ./account { Account, Candidate, Rank, describes }
 import ./queue { Weight, qualifies }
+import ./refusal { Refusal }
 import ./rules { Insertion, hopeless_gets_stuck, stuck_never_fits }
 import ./standings { Rival, Rivals, Standing, Standings }
-
-pub type Refusal =
-  | unknown_owner
-  | weight_not_positive
-  | lifetime_not_positive
-  | heavier_than_budget
-  | heavier_than_share
-  | pins_over_share
-  | over_share  // Only owners that are no further over their shares have anything left to give.
-  | protected   // All that's left is pinned, or is held by a guarantee.
-
-pub Refusal is Shown {
-  fn text(self) -> Text {
-    match self {
-      :unknown_owner => "the map has no such owner"
-      :weight_not_positive => "an entry has to weigh at least 1"
-      :lifetime_not_positive => "a lifetime or an idle limit has to be at least 1"
-      :heavier_than_budget => "the entry weighs more than the whole budget"
-      :heavier_than_share => "the owner has a guarantee, and the entry weighs more than its share"
-      :pins_over_share => "the owner's pinned entries would weigh more than its share"
-      :over_share => "the owner would be over its share, and nobody further over can make room"
-      :protected => "pins and guarantees protect the space that the entry needs"
-    }
-  }
-}
 
 pub data Request<Owner: Owned, K: Key + Owned> { owner: Owner, key: K, weight: Weight }
 pub data Victim<Owner: Owned, K: Key + Owned> { owner: Owner, candidate: Candidate<K> }

@@ -5,7 +5,8 @@
 part proofs/rules
 
 import ./account { Account, Entry, as_candidate, describes }
-import ./planner { Refusal, Request, Victim, are_evictable, taken_from, weight_of }
+import ./planner { Request, Victim, are_evictable, taken_from, weight_of }
+import ./refusal { Refusal }
 
 // An insertion that needs `shortfall` more than the idle space. In each method, `taken` is the
 // entries that have been chosen so far.
