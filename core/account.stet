@@ -233,7 +233,7 @@ fn Account.standing(self) -> Standing? {
   claim every standing: Standing { (result == standing) == @stands_at(standing) }
 
   if not @queue.has_any_within(@used - @guarantee) { return none }
-  Standing { spare: @share - @used, joined: @joined }
+  Standing.new(excess: @used - @share, joined: @joined)
 }
 
 // Returns the owner's place in the map's schedule, or none if it has no entry that could expire.
@@ -272,7 +272,7 @@ pub fn counter_is_full() -> never {
 
 // Whether the owner can lose an entry and still have its guarantee, and this is its standing.
 pub spec fn Account.stands_at(self, standing: Standing) -> Bool {
-  standing.spare == @share - @used
+  standing.excess() == @used - @share
     and standing.joined == @joined
     and @queue.has_any(none, @used - @guarantee)
 }

@@ -31,22 +31,13 @@ pub fn plan<Owner: Key + Copy + Owned, K: Key + Copy + Owned, V: Owned>(
 
   inserter = accounts[request.owner]
   wanted = inserter.used - inserter.weight_of(request.key) + request.weight
-  var draft = Draft<Owner, K> {}, rivals = standings.rivals_of(request.owner)
-  var rival = rivals.pop()
-
-  // If all that the inserter can give isn't enough, and even then it couldn't take from the first
-  // rival, the loop would only go through its entries to get stuck at the end.
-  own_weight = inserter.unpinned_apart_from(request.key)
-  may_ever_take =
-    rival is some(leader) and may_take(inserter, wanted - own_weight, false, -leader.standing.spare)
-  if own_weight < shortfall and not may_ever_take {
-    reason = reason_for_refusing(rival)
-    proof first_rival_leads(insertion, draft, rival, rivals)
-    proof rival_could_give(insertion, draft, rival)
-    proof hopeless_gets_stuck(insertion, [], reason)
-    fail reason
+  var rivals = standings.rivals_of(request.owner), rival = rivals.pop()
+  if is_hopeless(inserter, request.key, wanted, shortfall, rival) {
+    proof hopeless_is_refused(insertion, rival, rivals)
+    fail reason_for_refusing(rival)
   }
 
+  var draft = Draft<Owner, K> {}
   while draft.freed < shortfall {
     decreases max(shortfall - draft.freed, 0)
     invariant is_allowed(accounts, request, draft.victims)
@@ -62,7 +53,7 @@ pub fn plan<Owner: Key + Copy + Owned, K: Key + Copy + Owned, V: Owned>(
     proof first_rival_leads(insertion, draft, rival, rivals)
     prove leads_own(insertion, draft.victims, own)
     if rival is some(first) {
-      if may_take(inserter, wanted - own_loss.weight, own is not none, -first.standing.spare) {
+      if gives_next(first.standing, inserter, wanted - own_loss.weight, own) {
         spec giver = first
         rival = draft.take_from(first, edit rivals, accounts)
         spec victim = draft.victims[before.victims.size]
@@ -87,6 +78,24 @@ pub fn plan<Owner: Key + Copy + Owned, K: Key + Copy + Owned, V: Owned>(
   take draft.victims
 }
 
+// Says whether all that the inserter can give isn't enough, and even then it couldn't take from the
+// first rival. A plan would only go through its entries to get stuck at the end, so this keeps the
+// refusal logarithmic. `wanted` is what it would hold, with its new entry, if it gave nothing.
+fn is_hopeless<Owner: Owned, K: Key + Copy + Owned, V: Owned>(
+  inserter: Account<K, V>,
+  replaced: K,
+  wanted: Int,
+  shortfall: Int,
+  rival: Rival<Owner>?,
+) -> Bool {
+  proved require wanted > 0
+
+  own_weight = inserter.unpinned_apart_from(replaced)
+  if own_weight >= shortfall { return false }
+  first = rival else return true
+  not may_take_from(first.standing, own_excess: wanted - own_weight - inserter.share)
+}
+
 // `rival` is the first that still has something to give when the plan can go no further.
 fn reason_for_refusing<Owner: Owned>(rival: Rival<Owner>?) -> Refusal {
   if rival is none { :protected } else { :over_share }
@@ -106,43 +115,49 @@ fn Draft.take_from<Owner: Key + Copy + Owned, K: Key + Copy + Owned, V: Owned>(
     and @victims == old @victims + [victim]
     and victim.owner == first.owner
     and accounts.get(first.owner) is some(giver)
-    and is_first_spare(giver, (old self).loss_of(first.owner), victim.candidate)
+    and is_first_to_give(giver, (old self).loss_of(first.owner), victim.candidate)
 
   account = accounts[first.owner]
-  candidate = next_spare(account, @loss_of(first.owner)) else never
+  candidate = next_to_give(account, @loss_of(first.owner)) else never
   @add(Victim { owner: first.owner, candidate })
-  if next_spare(account, @loss_of(first.owner)) is not none {
-    standing = Standing { ..first.standing, spare: first.standing.spare + candidate.weight }
+  if next_to_give(account, @loss_of(first.owner)) is not none {
+    standing = Standing.new(first.standing.excess() - candidate.weight, first.standing.joined)
     rest.push(Rival { standing, owner: first.owner })
   }
 
   rest.pop()
 }
 
-// Says whether the next entry comes from a rival, and not from the inserter. `held` is what the
-// inserter would hold, with its new entry, if the plan stopped here.
-fn may_take<K: Key + Copy + Owned, V: Owned>(
+// Says whether the next entry comes from this rival, and not from the inserter. `held` is what the
+// inserter would hold, with its new entry, if the plan stopped here, and `own` is what it would
+// give.
+fn gives_next<K: Key + Copy + Owned, V: Owned>(
+  rival: Standing,
   inserter: Account<K, V>,
   held: Int,
-  can_give: Bool,
-  rival_excess: Int,
+  own: Candidate<K>?,
 ) -> Bool {
   // Up to its guarantee, an owner gives only as a last resort, or it might never get there.
   if held <= inserter.guarantee { return true }
 
-  // Up to its share, it may take from one that's less far over, but only after giving all it can.
-  if held <= inserter.share and not can_give { return true }
-  rival_excess > held - inserter.share
+  // Otherwise it takes from one that's less far over only after giving all that it can.
+  own_excess = held - inserter.share
+  if own is none { may_take_from(rival, own_excess) } else { rival.excess() > own_excess }
+}
+
+// An inserter that's over its share only takes from owners that are further over.
+fn may_take_from(rival: Standing, own_excess: Int) -> Bool {
+  own_excess <= 0 or rival.excess() > own_excess
 }
 
 // Returns the next entry that an owner can lose to another and still have its guarantee. One that's
 // passed over as too heavy needn't be tried again, since what the owner can spare only shrinks.
-fn next_spare<K: Key + Copy + Owned, V: Owned>(
+fn next_to_give<K: Key + Copy + Owned, V: Owned>(
   account: Account<K, V>,
   loss: Loss,
 ) -> Candidate<K>? {
-  claim (result is not none) == can_spare(account, loss)
-  claim if result is some(found) { is_first_spare(account, loss, found) }
+  claim (result is not none) == can_give(account, loss)
+  claim if result is some(found) { is_first_to_give(account, loss, found) }
 
   account.queue.find(loss.last, account.used - loss.weight - account.guarantee)
 }

@@ -2,11 +2,20 @@
 
 import sorted { SortedMap }
 
-// `spare` is an owner's share less what it holds, so it's negative for one that's over its share.
-// Of two that tie, the one that joined the map first comes first.
-pub data Standing { spare: Int, joined: Int }
+// How far an owner is over its share, which is negative if it's under.
+pub type Excess = Int where -Size.largest() <= it <= Size.largest()
+
+// The owner with the greatest excess comes first, and in a tie the one that joined the map first. A
+// record sorts by its fields, lowest first, so the excess is kept negated.
+pub type Standing { negated_excess: Excess, pub readonly joined: Int }
 
 pub Standing is Ordered
+
+pub fn Standing.new(excess: Excess, joined: Int) -> Standing {
+  Standing { negated_excess: -excess, joined }
+}
+
+pub fn Standing.excess(self) -> Excess { -@negated_excess }
 
 pub data Rival<Owner: Owned> { standing: Standing, owner: Owner }
 

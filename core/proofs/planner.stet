@@ -3,7 +3,7 @@
 
 part of planner
 
-spec fn is_first_spare<K: Key + Copy + Owned, V: Owned>(
+spec fn is_first_to_give<K: Key + Copy + Owned, V: Owned>(
   account: Account<K, V>,
   loss: Loss,
   candidate: Candidate<K>,
@@ -18,7 +18,7 @@ spec fn is_first_spare<K: Key + Copy + Owned, V: Owned>(
     }
 }
 
-spec fn can_spare<K: Key + Copy + Owned, V: Owned>(account: Account<K, V>, loss: Loss) -> Bool {
+spec fn can_give<K: Key + Copy + Owned, V: Owned>(account: Account<K, V>, loss: Loss) -> Bool {
   account.queue.has_any(loss.last, account.used - loss.weight - account.guarantee)
 }
 
@@ -30,8 +30,8 @@ spec fn is_standing<Owner: Key + Copy + Owned, K: Key + Copy + Owned, V: Owned>(
 ) -> Bool {
   loss = loss_in(losses, rival.owner)
   accounts.get(rival.owner) is some(account)
-    and can_spare(account, loss)
-    and rival.standing.spare == account.share - (account.used - loss.weight)
+    and can_give(account, loss)
+    and rival.standing.excess() == account.used - loss.weight - account.share
     and rival.standing.joined == account.joined
 }
 
@@ -90,7 +90,7 @@ spec fn leads_rivals<Owner: Key + Copy + Owned, K: Key + Copy + Owned, V: Owned>
 ) -> Bool {
   (if rival is some(first) {
     first.owner != insertion.request.owner
-      and first.standing.spare == -insertion.excess(taken, first.owner)
+      and first.standing.excess() == insertion.excess(taken, first.owner)
       and first.standing.joined == insertion.accounts.get(first.owner)?.joined
   })
     and every other: Victim<Owner, K> {
@@ -122,11 +122,7 @@ proof fn first_rival_leads<Owner: Key + Copy + Owned, K: Key + Copy + Owned, V: 
   } by {
     account = insertion.accounts[other.owner]
     loss = loss_in(draft.losses, other.owner)
-    standing = Standing {
-      spare: account.share - (account.used - loss.weight),
-      joined: account.joined,
-    }
-
+    standing = Standing.new(account.used - loss.weight - account.share, account.joined)
     prove is_standing(Rival { standing, owner: other.owner }, insertion.accounts, draft.losses)
   }
 }
@@ -142,7 +138,7 @@ proof fn rival_is_next<Owner: Key + Copy + Owned, K: Key + Copy + Owned, V: Owne
   require leads_rivals(insertion, draft.victims, first), leads_own(insertion, draft.victims, own)
   require victim.owner == first.owner
   require insertion.accounts.get(first.owner) is some(giver)
-    and is_first_spare(giver, loss_in(draft.losses, first.owner), victim.candidate)
+    and is_first_to_give(giver, loss_in(draft.losses, first.owner), victim.candidate)
   require insertion.gives_before(draft.victims, first.owner, insertion.request.owner)
     or (own is none and insertion.excess(draft.victims, insertion.request.owner) <= 0)
   claim insertion.is_next(draft.victims, victim)
@@ -178,7 +174,7 @@ proof fn nothing_may_go<Owner: Key + Copy + Owned, K: Key + Copy + Owned, V: Own
     reason == :over_share
       and is_standing(first, insertion.accounts, draft.losses)
       and own_excess > 0
-      and own_excess >= -first.standing.spare
+      and own_excess >= first.standing.excess()
   } else {
     reason == :protected
   }
@@ -186,6 +182,30 @@ proof fn nothing_may_go<Owner: Key + Copy + Owned, K: Key + Copy + Owned, V: Own
   claim insertion.is_stuck(draft.victims, reason)
 
   rival_could_give(insertion, draft, rival)
+}
+
+// `plan` may refuse a hopeless insertion at once, since the rules would get stuck for that reason.
+proof fn hopeless_is_refused<Owner: Key + Copy + Owned, K: Key + Copy + Owned, V: Owned>(
+  insertion: Insertion<Owner, K, V>,
+  rival: Rival<Owner>?,
+  rest: Rivals<Owner>,
+) {
+  require never_tie(insertion.accounts), rest.inserter == insertion.request.owner
+  require are_ranked(rival, rest, insertion.accounts, Map())
+  require insertion.accounts.get(insertion.request.owner) is some(inserter)
+    and inserter.weight_to_give(insertion.request.key) < insertion.shortfall
+    and if rival is some(first) {
+      least_excess = insertion.excess([], insertion.request.owner)
+        - inserter.weight_to_give(insertion.request.key)
+      least_excess > 0 and first.standing.excess() <= least_excess
+    }
+
+  claim insertion.gets_stuck(reason_for_refusing(rival)) and not insertion.can_fit()
+
+  draft = Draft<Owner, K> {}
+  first_rival_leads(insertion, draft, rival, rest)
+  rival_could_give(insertion, draft, rival)
+  hopeless_gets_stuck(insertion, [], reason_for_refusing(rival))
 }
 
 proof fn rival_could_give<Owner: Key + Copy + Owned, K: Key + Copy + Owned, V: Owned>(
