@@ -1,11 +1,13 @@
-// A map with one weight budget that many owners share.
+// A map with one weight budget that many owners share. This file has its types and its calls. The
+// private steps that they take are in steps.stet, and the words that their claims use are defined
+// in promises.stet.
 
 pub module
 
 must be proved
 must terminate
 
-part fairness
+part steps, promises, fairness
 
 import ./core/account as accounting {
   Account, arrival_of, as_candidate, counter_is_full, limits_of, with_weight,
@@ -337,103 +339,6 @@ pub fn FairMap.would_evict(
   @plan(owner, key, weight, lifetime, idle).map(victim => (victim.owner, victim.candidate.key))
 }
 
-fn FairMap.plan(
-  self,
-  owner: Owner,
-  key: K,
-  weight: Int,
-  lifetime: Int?,
-  idle: Int?,
-) -> List<Victim<Owner, K>> fails Refusal {
-  spec has_good_limits = not has_bad_limit(lifetime, idle)
-
-  claim if succeeds {
-    0 < weight <= @budget
-      and has_good_limits
-      and @accounts.get(owner) is some(account)
-      and @used - weight_of(result) - account.weight_of(key) + weight <= @budget
-      and is_allowed(@accounts, Request { owner, key, weight }, result)
-      and @insertion(owner, key, weight) is some(insertion)
-      and insertion.makes_room(result)
-  }
-
-  // This follows from the rules, but a user's proof of `insert` may not find that.
-  claim if has_good_limits
-      and @admits(owner, key, weight)
-      and weight <= @budget - @used + (@entry(owner, key)?.weight else 0) {
-    succeeds and result.size == 0
-  }
-
-  claim if fails reason { @justifies(reason, owner, key, weight, has_good_limits) }
-  claim if has_good_limits
-      and @insertion(owner, key, weight) is some(insertion)
-      and insertion.can_fit() {
-    succeeds
-  }
-
-  account = @accounts.get(owner) else fail :unknown_owner
-
-  // Entries that weighed nothing could fill memory without ever filling the budget.
-  if weight <= 0 { fail :weight_not_positive }
-  if not are_positive(lifetime, idle) { fail :lifetime_not_positive }
-  if weight > @budget { fail :heavier_than_budget }
-
-  // Entries go whole, so even a guarantee of 1 could protect all of this one.
-  if account.guarantee > 0 and weight > account.share { fail :heavier_than_share }
-
-  growth = weight - account.weight_of(key)
-  is_pinned = account.entries.get(key)?.is_pinned else false
-  if is_pinned and not account.may_add_to_pins(growth) { fail :pins_over_share }
-
-  shortfall = @used + growth - @budget
-  if shortfall <= 0 { return [] }
-  planner.plan(@accounts, @roster.standings, Request { owner, key, weight }, shortfall)
-}
-
-fn FairMap.evict(edit self, victims: [Victim<Owner, K>]) -> List<Evicted<Owner, K, V>> {
-  proved require are_evictable(@accounts, victims)
-  claim @has_evicted(old self, victims, result) and as_victims(result) == victims
-
-  var evicted = List<Evicted<Owner, K, V>>()
-  for at, victim in victims {
-    invariant @has_evicted(old self, victims[..at], evicted)
-    invariant as_victims(evicted) == victims[..at]
-
-    entry = @remove(victim.owner, victim.candidate.key) else never
-    evicted.push(Evicted { owner: victim.owner, key: victim.candidate.key, entry })
-  }
-
-  evicted
-}
-
-fn FairMap.add(
-  edit self,
-  owner: Owner,
-  key: K,
-  take value: V,
-  weight: Weight,
-  importance: Int,
-  is_pinned: Bool,
-  limits: Limits,
-) {
-  proved require @accounts.has(owner) and @entry(owner, key) is none and @used + weight <= @budget
-  proved require not has_passed(limits.deadline(@now), @now)
-  claim @entry(owner, key) is some(entry)
-    and identical(entry.value, old value)
-    and entry.weight == weight
-    and entry.importance == importance
-    and entry.is_pinned == is_pinned
-    and identical(limits_of(entry), limits)
-    and entry.deadline == limits.deadline(@now)
-  claim @differs_only_at(old self, owner, key) and @is_newest(owner, key)
-
-  edit account = @accounts[owner]
-  before = account.listing()
-  account.add(key, value, weight, importance, is_pinned, limits, @now)
-  @roster.update(owner, before, account.listing())
-  @used += weight
-}
-
 // Changes an entry's weight, and nothing else about it, so this isn't a touch or a renewal. A
 // heavier entry gets its room, or is refused, just as a replacement of that weight would.
 pub fn FairMap.set_weight(
@@ -542,18 +447,6 @@ pub fn FairMap.set_weight(
   :changed(evicted)
 }
 
-fn FairMap.reweigh(edit self, owner: Owner, key: K, weight: Weight) {
-  proved require @entry(owner, key) is some(entry) and @used - entry.weight + weight <= @budget
-  claim @has_reweighed(old self, owner, key, weight) and @differs_only_at(old self, owner, key)
-
-  edit account = @accounts[owner]
-  growth = weight - account.weight_of(key)
-  before = account.listing()
-  account.reweigh(key, weight)
-  @roster.update(owner, before, account.listing())
-  @used += growth
-}
-
 // Removes an entry and hands it back, or returns none if there's no such entry.
 pub fn FairMap.remove(edit self, owner: Owner, key: K) -> Entry<V>? {
   claim identical(result, (old self).entry(owner, key)) and @entry(owner, key) is none
@@ -627,20 +520,6 @@ pub fn FairMap.set_importance(edit self, owner: Owner, key: K, importance: Int) 
   entry = @entry(owner, key) else return false
   @mark(owner, key, importance, entry.is_pinned)
   true
-}
-
-fn FairMap.mark(edit self, owner: Owner, key: K, importance: Int, is_pinned: Bool) {
-  proved require @entry(owner, key) is some(entry)
-    and (is_pinned or not has_passed(entry.deadline, @now))
-  claim @entry(owner, key) is some(after)
-    and after.importance == importance
-    and after.is_pinned == is_pinned
-  claim @differs_only_in_marks(old self, owner, key)
-
-  edit account = @accounts[owner]
-  before = account.listing()
-  account.mark(key, importance, is_pinned)
-  @roster.update(owner, before, account.listing())
 }
 
 // Records a use. That restarts the entry's idle limit, though not its lifetime, and makes it the
@@ -763,16 +642,6 @@ pub fn FairMap.next_deadline(self) -> Int? {
   @roster.schedule.first_due()?.deadline
 }
 
-fn FairMap.next_to_expire(self) -> (Owner, K) {
-  proved require @roster.schedule.first_due() is not none
-  claim @expiry_of(result.0, result.1) == @roster.schedule.first_due()?.deadline
-  claim @expires_first(result.0, result.1)
-
-  proof is_fully_scheduled(self)
-  owner = @roster.schedule.first_key() else never
-  (owner, @accounts[owner].next_to_expire() else never)
-}
-
 // Returns a value to read, or to change in place. Its weight stays as it was, so call `set_weight`
 // for a change that makes it grow or shrink. Make each change in a function of its own, as
 // README.md shows under "Changing a value", or your release may fail.
@@ -817,306 +686,4 @@ pub fn FairMap.keys(self, owner: Owner) -> List<K>? {
   }
 
   (try @accounts.get(owner)).entries.keys()
-}
-
-// The claims above are written in terms of these definitions.
-
-spec fn FairMap.used_by(self, owner: Owner) -> Int { @usage(owner)?.used else 0 }
-
-spec fn FairMap.pinned_by(self, owner: Owner) -> Int { @usage(owner)?.pinned else 0 }
-
-spec fn FairMap.joined(self, owner: Owner) -> Int? { @accounts.get(owner)?.joined }
-
-// Whether an entry counts as newer than all of its owner's others.
-spec fn FairMap.is_newest(self, owner: Owner, key: K) -> Bool {
-  @entry(owner, key) is some(newest) and every other_key: K {
-    if other_key != key and @entry(owner, other_key) is some(other) {
-      arrival_of(other) < arrival_of(newest)
-    }
-  }
-}
-
-// When an entry will expire, if it's there and nothing changes.
-spec fn FairMap.expiry_of(self, owner: Owner, key: K) -> Int? {
-  entry = try @entry(owner, key)
-  if entry.is_pinned { none } else { entry.deadline }
-}
-
-spec fn FairMap.is_overdue(self, owner: Owner, key: K) -> Bool {
-  @entry(owner, key) is some(entry)
-    and entry.is_pinned
-    and entry.deadline is some(deadline)
-    and deadline <= @now
-}
-
-// Of two entries that have deadlines, the one with the lower turn is handed back first.
-spec fn FairMap.turn_to_expire(self, owner: Owner, entry: Entry<V>) -> (Int, Int, Int) {
-  (entry.deadline else 0, @joined(owner) else 0, arrival_of(entry))
-}
-
-// Whether an entry's turn is before that of every other that could expire.
-spec fn FairMap.expires_first(self, owner: Owner, key: K) -> Bool {
-  @entry(owner, key) is some(first) and every other: Owner {
-    every other_key: K {
-      if (other != owner or other_key != key)
-          and @expiry_of(other, other_key) is not none
-          and @entry(other, other_key) is some(entry) {
-        @turn_to_expire(owner, first) < @turn_to_expire(other, entry)
-      }
-    }
-  }
-}
-
-// Whether every entry that could expire has a later turn than this.
-spec fn FairMap.has_nothing_before(self, turn: (Int, Int, Int)) -> Bool {
-  every owner: Owner {
-    every key: K {
-      if @expiry_of(owner, key) is not none and @entry(owner, key) is some(entry) {
-        turn < @turn_to_expire(owner, entry)
-      }
-    }
-  }
-}
-
-spec fn FairMap.are_in_order_of_expiry(self, expired: [Evicted<Owner, K, V>]) -> Bool {
-  every j in 0..expired.size {
-    every i in 0..j {
-      @turn_to_expire(expired[i].owner, expired[i].entry)
-        < @turn_to_expire(expired[j].owner, expired[j].entry)
-    }
-  }
-}
-
-// Whether an entry has just these limits, both counted from `start`.
-spec fn has_limits<V: Owned>(entry: Entry<V>, start: Int, lifetime: Int?, idle: Int?) -> Bool {
-  limits_of(entry).end_of_life() == end_of(start, lifetime)
-    and limits_of(entry).idle_limit() == idle
-    and entry.deadline == earlier(end_of(start, lifetime), end_of(start, idle))
-}
-
-// Whether each owner's pinned weight is within its share, or else is no more than it was.
-spec fn FairMap.raises_no_pins_over_share(self, was: FairMap<Owner, K, V>) -> Bool {
-  every owner: Owner {
-    @pinned_by(owner) <= max(was.pinned_by(owner), @usage(owner)?.share else 0)
-  }
-}
-
-// Whether an owner's pins are within its share, and so is each entry that a guarantee could
-// protect.
-spec fn FairMap.is_within_limits(self, owner: Owner) -> Bool {
-  usage = @usage(owner) else return true
-  usage.pinned <= usage.share and every key: K {
-    if usage.guarantee > 0 and @entry(owner, key) is some(entry) { entry.weight <= usage.share }
-  }
-}
-
-spec fn FairMap.keeps_owners_within_limits(self, was: FairMap<Owner, K, V>) -> Bool {
-  every owner: Owner {
-    if was.is_within_limits(owner) { @is_within_limits(owner) }
-  }
-}
-
-spec fn FairMap.is_heavier_than_share(self, owner: Owner, weight: Int) -> Bool {
-  @usage(owner) is some(usage) and usage.guarantee > 0 and weight > usage.share
-}
-
-// Whether this replaces a pinned entry with a heavier one, and the pins would then exceed the
-// share.
-spec fn FairMap.outgrows_pins(self, owner: Owner, key: K, weight: Int) -> Bool {
-  @entry(owner, key) is some(replaced)
-    and replaced.is_pinned
-    and weight > replaced.weight
-    and @pinned_by(owner) - replaced.weight + weight > (@usage(owner)?.share else 0)
-}
-
-// Whether the owner may have this entry, if there's room for it.
-spec fn FairMap.admits(self, owner: Owner, key: K, weight: Int) -> Bool {
-  @usage(owner) is not none
-    and 0 < weight <= @budget
-    and not @is_heavier_than_share(owner, weight)
-    and not @outgrows_pins(owner, key, weight)
-}
-
-// An insertion as the rules of eviction see it. It's none if it's refused before they're asked.
-spec fn FairMap.insertion(self, owner: Owner, key: K, weight: Int) -> Insertion<Owner, K, V>? {
-  if not @admits(owner, key, weight) { return none }
-  shortfall = @used - (@entry(owner, key)?.weight else 0) + weight - @budget
-  Insertion { accounts: @accounts, request: Request { owner, key, weight }, shortfall }
-}
-
-// Whether a reason is true, and none that's checked before it is.
-spec fn FairMap.justifies(
-  self,
-  reason: Refusal,
-  owner: Owner,
-  key: K,
-  weight: Int,
-  has_good_limits: Bool,
-) -> Bool {
-  match reason {
-    :unknown_owner => @usage(owner) is none
-    :weight_not_positive => @usage(owner) is not none and weight < 1
-    :lifetime_not_positive => @usage(owner) is not none and weight >= 1 and not has_good_limits
-    :heavier_than_budget => @usage(owner) is not none and has_good_limits and weight > @budget
-    :heavier_than_share =>
-      has_good_limits and weight <= @budget and @is_heavier_than_share(owner, weight)
-    :pins_over_share => has_good_limits
-      and weight <= @budget
-      and not @is_heavier_than_share(owner, weight)
-      and @outgrows_pins(owner, key, weight)
-    :over_share | :protected => has_good_limits
-      and @insertion(owner, key, weight) is some(insertion)
-      and insertion.gets_stuck(reason)
-  }
-}
-
-spec fn as_victims<Owner: Key + Copy + Owned, K: Key + Copy + Owned, V: Owned>(
-  evicted: [Evicted<Owner, K, V>],
-) -> [Victim<Owner, K>] {
-  evicted.map(gone => Victim { owner: gone.owner, candidate: as_candidate(gone.key, gone.entry) })
-}
-
-// Whether two maps have the same budget, and the same owners on the same terms and in the same
-// order.
-spec fn FairMap.has_terms_of(self, was: FairMap<Owner, K, V>) -> Bool {
-  @budget == was.budget and every owner: Owner {
-    @usage(owner)?.share == was.usage(owner)?.share
-      and @usage(owner)?.guarantee == was.usage(owner)?.guarantee
-      and @joined(owner) == was.joined(owner)
-  }
-}
-
-// An entry's weight if it's there and pinned, and otherwise 0.
-spec fn FairMap.pinned_at(self, owner: Owner, key: K) -> Int {
-  if @entry(owner, key) is some(entry) and entry.is_pinned { entry.weight } else { 0 }
-}
-
-// Whether nothing has changed but one entry, and the totals that include its weight.
-spec fn FairMap.differs_only_at(self, was: FairMap<Owner, K, V>, owner: Owner, key: K) -> Bool {
-  growth = (@entry(owner, key)?.weight else 0) - (was.entry(owner, key)?.weight else 0)
-  pinned_growth = @pinned_at(owner, key) - was.pinned_at(owner, key)
-  @has_terms_of(was)
-    and @used == was.used + growth
-    and (every other: Owner {
-      @used_by(other) == was.used_by(other) + (if other == owner { growth } else { 0 })
-        and @pinned_by(other)
-          == was.pinned_by(other) + (if other == owner { pinned_growth } else { 0 })
-    })
-    and every other: Owner {
-      every other_key: K {
-        (other == owner and other_key == key)
-          or identical(@entry(other, other_key), was.entry(other, other_key))
-      }
-    }
-}
-
-// Whether nothing has changed but one entry's importance or pin.
-spec fn FairMap.differs_only_in_marks(
-  self,
-  was: FairMap<Owner, K, V>,
-  owner: Owner,
-  key: K,
-) -> Bool {
-  @differs_only_at(was, owner, key)
-    and if @entry(owner, key) is some(after) {
-      was.entry(owner, key) is some(before)
-        and identical(after.value, before.value)
-        and after.weight == before.weight
-        and arrival_of(after) == arrival_of(before)
-        and after.deadline == before.deadline
-        and identical(limits_of(after), limits_of(before))
-    } else {
-      was.entry(owner, key) is none
-    }
-}
-
-// Whether nothing has changed but one entry's limits, deadline or age.
-spec fn FairMap.differs_only_in_timing(
-  self,
-  was: FairMap<Owner, K, V>,
-  owner: Owner,
-  key: K,
-) -> Bool {
-  @differs_only_at(was, owner, key)
-    and if @entry(owner, key) is some(after) {
-      was.entry(owner, key) is some(before)
-        and identical(after.value, before.value)
-        and after.weight == before.weight
-        and after.importance == before.importance
-        and after.is_pinned == before.is_pinned
-    } else {
-      was.entry(owner, key) is none
-    }
-}
-
-// Whether an entry has this weight, and is otherwise just as it was.
-spec fn FairMap.has_reweighed(
-  self,
-  was: FairMap<Owner, K, V>,
-  owner: Owner,
-  key: K,
-  weight: Int,
-) -> Bool {
-  was.entry(owner, key) is some(before)
-    and @entry(owner, key) is some(after)
-    and after.weight == weight
-    and identical(after, with_weight(before, after.weight))
-}
-
-// Whether the budget, and the terms and entries of every owner but one, are as they were.
-spec fn FairMap.leaves_other_owners(self, was: FairMap<Owner, K, V>, owner: Owner) -> Bool {
-  @budget == was.budget and every other: Owner {
-    other == owner or identical(@accounts.get(other), was.accounts.get(other))
-  }
-}
-
-spec fn were_evicted<Owner: Key + Copy + Owned, K: Key + Copy + Owned, V: Owned>(
-  evicted: [Evicted<Owner, K, V>],
-  was: FairMap<Owner, K, V>,
-  map: FairMap<Owner, K, V>,
-) -> Bool {
-  (every gone in evicted {
-    identical(some(gone.entry), was.entry(gone.owner, gone.key))
-      and not gone.entry.is_pinned
-      and map.entry(gone.owner, gone.key) is none
-  })
-    and every j in 0..evicted.size {
-      every i in 0..j {
-        evicted[i].owner != evicted[j].owner or evicted[i].key != evicted[j].key
-      }
-    }
-}
-
-// Whether these victims, and nothing else, have moved from the map to `evicted`.
-spec fn FairMap.has_evicted(
-  self,
-  was: FairMap<Owner, K, V>,
-  victims: [Victim<Owner, K>],
-  evicted: [Evicted<Owner, K, V>],
-) -> Bool {
-  evicted.size == victims.size
-    and (every i, gone in evicted {
-      gone.owner == victims[i].owner and gone.key == victims[i].candidate.key
-    })
-    and were_evicted(evicted, was, self)
-    and @has_terms_of(was)
-    and @used == was.used - weight_of(victims)
-    and (every owner: Owner {
-      @used_by(owner) == was.used_by(owner) - taken_from(victims, owner)
-        and @pinned_by(owner) == was.pinned_by(owner)
-    })
-    and every owner: Owner {
-      every key: K {
-        identical(@entry(owner, key), was.entry(owner, key))
-          or any gone in evicted { gone.owner == owner and gone.key == key }
-      }
-    }
-}
-
-proof fn is_fully_scheduled<Owner: Key + Copy + Owned, K: Key + Copy + Owned, V: Owned>(
-  map: FairMap<Owner, K, V>,
-) {
-  claim every owner, account in map.accounts {
-    if account.next_due() is some(due) { map.roster.schedule.has(Slot { key: owner, due }) }
-  }
 }
