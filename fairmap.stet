@@ -206,106 +206,44 @@ pub fn FairMap.insert(
   spec was = old self
   spec has_good_limits = not has_bad_limit(lifetime, idle)
 
-  // A refusal changes nothing, and hands the value back.
-  claim if result is :refused(_, returned) {
-    identical(self, was) and identical(returned, old value)
-  }
-
-  // A refusal's reason is the first that's true.
-  claim if result is :refused(reason, _) {
-    was.justifies(reason, owner, key, weight, has_good_limits)
-  }
-
-  // No entry is stored with a lifetime or an idle limit below 1.
-  claim if result is :stored(..) { has_good_limits }
-
-  // An entry is stored whenever the rules can make room for it.
-  claim if has_good_limits
-      and was.insertion(owner, key, weight) is some(insertion)
-      and insertion.can_fit() {
-    result is :stored(..)
-  }
-
-  // An entry that fits in idle space is stored, and evicts nothing, if its owner's terms allow it.
-  claim if has_good_limits
-      and was.admits(owner, key, weight)
-      and weight <= was.budget - was.used + (was.entry(owner, key)?.weight else 0) {
-    result is :stored(evicted, _) and evicted.size == 0
-  }
-
-  // It evicts just what the rules choose, in their order, and stops as soon as the entry fits.
-  claim if result is :stored(evicted, _) {
-    was.insertion(owner, key, weight) is some(insertion)
-      and insertion.makes_room(as_victims(evicted))
-  }
-
-  // A preview would have named just these entries, or given the same reason.
-  claim match result {
-    :stored(evicted, _) => was.would_evict(owner, key, weight, lifetime, idle)
-      == evicted.map(gone => (gone.owner, gone.key))
-    :refused(reason, _) =>
-      was.would_evict(owner, key, weight, lifetime, idle) fails previewed and previewed == reason
-  }
-
-  // The new entry is in the map, and the one that it replaced is handed back.
+  // The new entry is in the map, as its owner's newest, and the one that it replaced is handed
+  // back.
   claim if result is :stored(_, replaced) {
-    identical(replaced, was.entry(owner, key))
+    has_good_limits
+      and identical(replaced, was.entry(owner, key))
       and @entry(owner, key) is some(entry)
       and identical(entry.value, old value)
       and entry.weight == weight
       and entry.importance == importance
       and entry.is_pinned == (replaced?.is_pinned else false)
       and has_limits(entry, @now, lifetime, idle)
+      and @is_newest(owner, key)
   }
 
-  // Of its owner's entries that are as important, the new one will go last.
-  claim if result is :stored(..) { @is_newest(owner, key) }
-
-  // Each entry that's reported as evicted was in the map, wasn't pinned, and is reported once.
-  claim if result is :stored(evicted, _) { were_evicted(evicted, was, self) }
-
-  // Every other entry is as it was, or else is handed back.
-  claim if result is :stored(evicted, _) {
-    every other: Owner {
-      every other_key: K {
-        (other == owner and other_key == key)
-          or identical(@entry(other, other_key), was.entry(other, other_key))
-          or any gone in evicted { gone.owner == other and gone.key == other_key }
-      }
-    }
+  claim if result is :refused(_, returned) {
+    identical(self, was) and identical(returned, old value)
   }
 
-  // The total, and each other owner's usage, change by just what came and went.
-  claim if result is :stored(evicted, replaced) {
-    @used == was.used + weight - (replaced?.weight else 0) - weight_of(as_victims(evicted))
+  // The rest is about making room, and `set_weight` promises the same.
+  claim if has_good_limits and was.can_make_room(owner, key, weight) { result is :stored(..) }
+  claim if has_good_limits and was.fits_in_idle_space(owner, key, weight) {
+    result is :stored(evicted, _) and evicted.size == 0
   }
 
   claim if result is :stored(evicted, _) {
-    every other: Owner {
-      other == owner
-        or @used_by(other) == was.used_by(other) - taken_from(as_victims(evicted), other)
-    }
+    was.rules_choose(as_victims(evicted), owner, key, weight)
+      and was.would_evict(owner, key, weight, lifetime, idle)
+        == evicted.map(gone => (gone.owner, gone.key))
   }
 
-  // Nobody else is pushed below their guarantee, or further below it.
-  claim every other: Owner {
-    if other != owner and was.usage(other) is some(before) {
-      @used_by(other) >= min(before.used, before.guarantee)
-    }
+  claim if result is :refused(reason, _) {
+    was.justifies(reason, owner, key, weight, has_good_limits)
+      and was.would_evict(owner, key, weight, lifetime, idle) fails previewed
+      and previewed == reason
   }
 
-  // If the inserter ends up over its share, no owner that was within its own has lost anything.
-  claim every other: Owner {
-    if other != owner
-        and was.usage(other) is some(before)
-        and before.used <= before.share
-        and was.usage(owner) is some(mine)
-        and @used_by(owner) > mine.share {
-      @used_by(other) == before.used
-    }
-  }
-
-  claim @has_terms_of(was)
+  claim if result is :stored(evicted, _) { @has_lost_only(evicted, was, owner, key, weight) }
+  claim @respects_guarantees(was, owner) and @respects_shares(was, owner) and @has_terms_of(was)
 
   victims = @plan(owner, key, weight, lifetime, idle) catch reason {
     return :refused(reason, value)
@@ -351,84 +289,36 @@ pub fn FairMap.set_weight(
   spec is_there = was.entry(owner, key) is not none
   spec growth = weight - (was.entry(owner, key)?.weight else 0)
 
+  // The entry is still there, and only its weight has changed, or else nothing has.
   claim (result is :no_such_entry) == not is_there
-  claim result is :changed(_) or identical(self, was)
-
-  // A refusal's reason is the first that's true.
-  claim if result is :refused(reason) {
-    was.justifies(reason, owner, key, weight, has_good_limits: true)
-  }
-
-  // A weight that's no heavier is always set. So is one that fits in idle space, if the owner's
-  // terms allow it. Neither evicts anything.
-  claim if is_there
-      and weight >= 1
-      and (growth <= 0 or (was.admits(owner, key, weight) and growth <= was.budget - was.used)) {
-    result is :changed(evicted) and evicted.size == 0
-  }
-
-  // A heavier one is set whenever the rules can make room for it.
-  claim if is_there
-      and was.insertion(owner, key, weight) is some(insertion)
-      and insertion.can_fit() {
-    result is :changed(_)
-  }
-
-  // It evicts just what the rules choose, in their order, and stops as soon as the entry fits.
-  claim if growth > 0 and result is :changed(evicted) {
-    was.insertion(owner, key, weight) is some(insertion)
-      and insertion.makes_room(as_victims(evicted))
-  }
-
-  // A replacement's preview would have named just these entries, or given the same reason.
-  claim if growth > 0 and result is :changed(evicted) {
-    was.would_evict(owner, key, weight) == evicted.map(gone => (gone.owner, gone.key))
-  }
-
-  claim if result is :refused(reason) {
-    was.would_evict(owner, key, weight) fails previewed and previewed == reason
-  }
-
-  // The entry is still there, and only its weight has changed.
   claim if result is :changed(_) { @has_reweighed(was, owner, key, weight) }
+  claim result is :changed(_) or identical(self, was)
 
   // Whatever happens, it lasts no longer than it would have, and it's overdue just if it was.
   claim @expiry_of(owner, key) == was.expiry_of(owner, key)
     and @is_overdue(owner, key) == was.is_overdue(owner, key)
 
-  // Each entry that's reported as evicted was in the map, wasn't pinned, and is reported once.
-  claim if result is :changed(evicted) { were_evicted(evicted, was, self) }
-
-  // Every other entry is as it was, or else is handed back.
-  claim if result is :changed(evicted) {
-    every other: Owner {
-      every other_key: K {
-        (other == owner and other_key == key)
-          or identical(@entry(other, other_key), was.entry(other, other_key))
-          or any gone in evicted { gone.owner == other and gone.key == other_key }
-      }
-    }
+  // The rest is about making room. It's what `insert` promises, except that a weight that's no
+  // heavier is always set.
+  claim if is_there and was.can_make_room(owner, key, weight) { result is :changed(_) }
+  claim if is_there
+      and (was.fits_in_idle_space(owner, key, weight) or (weight >= 1 and growth <= 0)) {
+    result is :changed(evicted) and evicted.size == 0
   }
 
-  claim if result is :changed(evicted) {
-    @used == was.used + growth - weight_of(as_victims(evicted))
+  claim if growth > 0 and result is :changed(evicted) {
+    was.rules_choose(as_victims(evicted), owner, key, weight)
+      and was.would_evict(owner, key, weight) == evicted.map(gone => (gone.owner, gone.key))
   }
 
-  // Nobody else is pushed below their guarantee, or further below it.
-  claim every other: Owner {
-    if other != owner and was.usage(other) is some(before) {
-      @used_by(other) >= min(before.used, before.guarantee)
-    }
+  claim if result is :refused(reason) {
+    was.justifies(reason, owner, key, weight, has_good_limits: true)
+      and was.would_evict(owner, key, weight) fails previewed
+      and previewed == reason
   }
 
-  // If the owner ends up over its share, no other that was within its own has lost anything.
-  claim every other: Owner {
-    if other != owner and was.excess(other) <= 0 and @excess(owner) > 0 {
-      @used_by(other) == was.used_by(other)
-    }
-  }
-
-  claim @has_terms_of(was)
+  claim if result is :changed(evicted) { @has_lost_only(evicted, was, owner, key, weight) }
+  claim @respects_guarantees(was, owner) and @respects_shares(was, owner) and @has_terms_of(was)
 
   entry = @entry(owner, key) else return :no_such_entry
 

@@ -155,11 +155,6 @@ internal fn locks_nobody_out<Owner: Key + Copy + Owned, K: Key + Copy + Owned, V
   false
 }
 
-// How far an owner is over its share.
-spec fn FairMap.excess(self, owner: Owner) -> Int {
-  @used_by(owner) - (@usage(owner)?.share else 0)
-}
-
 // Whether an entry is unpinned, and its owner would still have its guarantee without it.
 spec fn FairMap.can_spare(self, owner: Owner, key: K) -> Bool {
   @entry(owner, key) is some(entry)

@@ -7,6 +7,11 @@ spec fn FairMap.used_by(self, owner: Owner) -> Int { @usage(owner)?.used else 0 
 
 spec fn FairMap.pinned_by(self, owner: Owner) -> Int { @usage(owner)?.pinned else 0 }
 
+// How far an owner is over its share.
+spec fn FairMap.excess(self, owner: Owner) -> Int {
+  @used_by(owner) - (@usage(owner)?.share else 0)
+}
+
 spec fn FairMap.joined(self, owner: Owner) -> Int? { @accounts.get(owner)?.joined }
 
 // Whether an entry counts as newer than all of its owner's others.
@@ -124,6 +129,72 @@ spec fn FairMap.insertion(self, owner: Owner, key: K, weight: Int) -> Insertion<
   if not @admits(owner, key, weight) { return none }
   shortfall = @used - (@entry(owner, key)?.weight else 0) + weight - @budget
   Insertion { accounts: @accounts, request: Request { owner, key, weight }, shortfall }
+}
+
+// Whether the owner may have this entry, and nothing has to go for it.
+spec fn FairMap.fits_in_idle_space(self, owner: Owner, key: K, weight: Int) -> Bool {
+  @admits(owner, key, weight) and weight <= @budget - @used + (@entry(owner, key)?.weight else 0)
+}
+
+// Whether the owner may have this entry, and the rules can make room for it.
+spec fn FairMap.can_make_room(self, owner: Owner, key: K, weight: Int) -> Bool {
+  @insertion(owner, key, weight) is some(insertion) and insertion.can_fit()
+}
+
+// Whether the rules choose just these victims, in this order, and stop as soon as the entry fits.
+spec fn FairMap.rules_choose(
+  self,
+  victims: [Victim<Owner, K>],
+  owner: Owner,
+  key: K,
+  weight: Int,
+) -> Bool {
+  @insertion(owner, key, weight) is some(insertion) and insertion.makes_room(victims)
+}
+
+// Whether nothing went missing when this entry was given its weight. What's handed back was in the
+// map, wasn't pinned and is listed once, and every other entry is as it was. The total, and each
+// other owner's usage, have changed by just what came and went.
+spec fn FairMap.has_lost_only(
+  self,
+  evicted: [Evicted<Owner, K, V>],
+  was: FairMap<Owner, K, V>,
+  owner: Owner,
+  key: K,
+  weight: Int,
+) -> Bool {
+  growth = weight - (was.entry(owner, key)?.weight else 0)
+  were_evicted(evicted, was, self)
+    and (every other: Owner {
+      every other_key: K {
+        (other == owner and other_key == key)
+          or identical(@entry(other, other_key), was.entry(other, other_key))
+          or any gone in evicted { gone.owner == other and gone.key == other_key }
+      }
+    })
+    and @used == was.used + growth - weight_of(as_victims(evicted))
+    and every other: Owner {
+      other == owner
+        or @used_by(other) == was.used_by(other) - taken_from(as_victims(evicted), other)
+    }
+}
+
+// Whether no other owner has been pushed below its guarantee, or further below it.
+spec fn FairMap.respects_guarantees(self, was: FairMap<Owner, K, V>, owner: Owner) -> Bool {
+  every other: Owner {
+    if other != owner and was.usage(other) is some(before) {
+      @used_by(other) >= min(before.used, before.guarantee)
+    }
+  }
+}
+
+// Whether, if this owner is over its share, no other that was within its own has lost anything.
+spec fn FairMap.respects_shares(self, was: FairMap<Owner, K, V>, owner: Owner) -> Bool {
+  every other: Owner {
+    if other != owner and was.excess(other) <= 0 and @excess(owner) > 0 {
+      @used_by(other) == was.used_by(other)
+    }
+  }
 }
 
 // Whether a reason is true, and none that's checked before it is.

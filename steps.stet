@@ -20,23 +20,16 @@ fn FairMap.plan(
       and @accounts.get(owner) is some(account)
       and @used - weight_of(result) - account.weight_of(key) + weight <= @budget
       and is_allowed(@accounts, Request { owner, key, weight }, result)
-      and @insertion(owner, key, weight) is some(insertion)
-      and insertion.makes_room(result)
+      and @rules_choose(result, owner, key, weight)
   }
 
   // This follows from the rules, but a user's proof of `insert` may not find that.
-  claim if has_good_limits
-      and @admits(owner, key, weight)
-      and weight <= @budget - @used + (@entry(owner, key)?.weight else 0) {
+  claim if has_good_limits and @fits_in_idle_space(owner, key, weight) {
     succeeds and result.size == 0
   }
 
   claim if fails reason { @justifies(reason, owner, key, weight, has_good_limits) }
-  claim if has_good_limits
-      and @insertion(owner, key, weight) is some(insertion)
-      and insertion.can_fit() {
-    succeeds
-  }
+  claim if has_good_limits and @can_make_room(owner, key, weight) { succeeds }
 
   account = @accounts.get(owner) else fail :unknown_owner
 
