@@ -337,7 +337,7 @@ entries (fairmap.stet and fairness.stet).
 - `next_deadline` gives the earliest deadline of any unpinned entry, and none only if there's none.
 - If you advance to the real time and then touch a session, it's refused if its deadline has come,
   whatever steps you took before. Otherwise it's accepted, unless you had advanced beyond the real time.
-  This one is in proved.stet, and is only proved for a map of Text.
+  This one is in laws.stet, and is only proved for a map of Text.
 
 **Changing a weight changes nothing else about that entry** (fairmap.stet).
 - The entry stays in the map with the new weight. Its value, importance, pin, limits, deadline and

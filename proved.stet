@@ -5,6 +5,8 @@
 // user's release, which then rejects each guard whose proof needs the package's claims.
 must only panic explicitly
 
+part laws
+
 import sorted
 import ./core/account { counter_is_full }
 import ./fairmap { FairMap }
@@ -107,33 +109,4 @@ fn make<Owner: Key + Copy + Owned, K: Key + Copy + Owned, V: Owned>(
     :locks_nobody_out(owner, key, value, weight, importance, lifetime, idle) =>
       _ = fairmap.locks_nobody_out(edit map, owner, key, value, weight, importance, lifetime, idle)
   }
-}
-
-// `get` lends a place, so it can't have a claim of its own.
-pub proof fn get_finds_the_entry<Owner: Key + Copy + Owned, K: Key + Copy + Owned, V: Owned>(
-  map: FairMap<Owner, K, V>,
-  owner: Owner,
-  key: K,
-) {
-  claim identical(map.get(owner, key), map.entry(owner, key)?.value)
-}
-
-// Checks a session as README.md says to, when the real time is `time`. The map may be in any state,
-// such as partway through catching up.
-pub fn accepts(edit map: FairMap<Text, Text, Text>, time: Int, site: Text, token: Text) -> Bool {
-  // No session is accepted at its deadline or after it, even if it's pinned.
-  claim if result {
-    (old map).entry(site, token) is some(session)
-      and if session.deadline is some(deadline) { time < deadline }
-  }
-
-  // One whose time hasn't run out is accepted, unless the map's clock is ahead of the real one.
-  claim if old map.now <= time
-      and (old map).entry(site, token) is some(session)
-      and (if session.deadline is some(deadline) { time < deadline }) {
-    result
-  }
-
-  _ = map.advance(time)
-  map.touch(site, token)
 }
