@@ -154,10 +154,11 @@ pub fn FairMap.set_owner(edit self, owner: Owner, share: Size, guarantee: Size =
   claim every key: K { identical(@entry(owner, key), (old self).entry(owner, key)) }
 
   if guarantee > share { fail :guarantee_over_share }
-  guaranteed = @guaranteed - (@accounts.get(owner)?.guarantee else 0) + guarantee
+  old_guarantee = @accounts.get(owner)?.guarantee
+  guaranteed = @guaranteed - (old_guarantee else 0) + guarantee
   if guaranteed > @budget { fail :guarantees_over_budget }
 
-  if not @accounts.has(owner) {
+  if old_guarantee is none {
     @accounts[owner] = Account.new(@joins)
     @joins = @joins.checked_add(1) else counter_is_full()
   }
@@ -429,10 +430,10 @@ pub fn FairMap.touch(edit self, owner: Owner, key: K) -> Bool {
         == earlier(limits_of(before).end_of_life(), end_of(@now, limits_of(before).idle_limit()))
   }
 
-  entry = @entry(owner, key) else return false
+  edit account = @accounts.get(owner) else return false
+  entry = account.entries.get(key) else return false
   if has_passed(entry.deadline, @now) { return false }
 
-  edit account = @accounts[owner]
   before = account.listing()
   account.touch(key, @now)
   @roster.update(owner, before, account.listing())
@@ -462,9 +463,9 @@ pub fn FairMap.renew(
   }
 
   if not are_positive(lifetime, idle) { fail LifetimeNotPositive {} }
-  if @entry(owner, key) is none { return false }
+  edit account = @accounts.get(owner) else return false
+  if not account.entries.has(key) { return false }
 
-  edit account = @accounts[owner]
   before = account.listing()
   account.renew(key, Limits.new(@now, lifetime, idle), @now)
   @roster.update(owner, before, account.listing())

@@ -99,11 +99,10 @@ fn FairMap.reweigh(edit self, owner: Owner, key: K, weight: Weight) {
   claim @has_reweighed(old self, owner, key, weight) and @differs_only_at(old self, owner, key)
 
   edit account = @accounts[owner]
-  growth = weight - account.weight_of(key)
-  before = account.listing()
+  (before, used_before) = (account.listing(), account.used)
   account.reweigh(key, weight)
   @roster.update(owner, before, account.listing())
-  @used += growth
+  @used += account.used - used_before
 }
 
 fn FairMap.mark(edit self, owner: Owner, key: K, importance: Int, is_pinned: Bool) {

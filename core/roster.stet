@@ -13,8 +13,8 @@ pub data Roster<Owner: Key + Copy + Owned> {
 }
 
 // Every change to an account is followed by this, with the owner's listing from before the change
-// and after it. An order in which the owner hasn't moved isn't searched. It's inline so that each
-// call is proved with what its caller knows.
+// and after it. No change has to skip an order for speed, since one in which the owner hasn't moved
+// costs only a comparison. It's inline so that each call is proved with what its caller knows.
 pub inline fn Roster.update(edit self, owner: Owner, before: Listing, after: Listing) {
   @standings.update(owner, before.standing, after.standing)
   @schedule.update(owner, before.due, after.due)
