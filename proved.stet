@@ -9,6 +9,7 @@ part laws
 
 import sorted
 import ./core/account { counter_is_full }
+import ./core/queue { Queue }
 import ./fairmap { FairMap }
 
 pub fn use_ints(edit map: FairMap<Int, Int, Int>, take call: Call<Int, Int, Int>) {
@@ -29,6 +30,10 @@ pub fn use_mixed(
 ) {
   make(edit map, call)
 }
+
+// Stet also checks generic code with Int for every type parameter. The map never ranks a queue by
+// an Int, so without this, the claims that rule out that queue's panics wouldn't be proved.
+pub fn use_int_ranks(edit queue: Queue<Int, Int>, rank: Int) { queue.remove(rank) }
 
 // There's a case for each of FairMap's public functions, and for each function in fairness.stet.
 pub type Call<Owner: Owned, K: Owned, V: Owned> =

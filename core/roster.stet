@@ -1,7 +1,7 @@
 // The map's two orders of its owners: who gives next, and whose entry expires next.
 
 import ./schedule { Due, Schedule }
-import ./standings { Standing, Standings }
+import ./standings { Rival, Standing, Standings }
 
 // Where an owner belongs in each order. It has no standing if it has nothing that another owner
 // could evict, and isn't due if it has nothing that could expire.
@@ -14,8 +14,11 @@ pub data Roster<Owner: Key + Copy + Owned> {
 
 // Every change to an account is followed by this, with the owner's listing from before the change
 // and after it. No change has to skip an order for speed, since one in which the owner hasn't moved
-// costs only a comparison. It's inline so that each call is proved with what its caller knows.
+// costs only a comparison.
 pub inline fn Roster.update(edit self, owner: Owner, before: Listing, after: Listing) {
+  proved require if before.standing is some(standing) { @standings.has(Rival { standing, owner }) }
+  proved require @schedule.can_update(owner, before.due, after.due)
+
   @standings.update(owner, before.standing, after.standing)
   @schedule.update(owner, before.due, after.due)
 }

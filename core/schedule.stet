@@ -25,12 +25,7 @@ pub fn Schedule.new() -> Schedule<K> {
 
 // Adds, moves or removes a key. One that's never due isn't listed.
 pub fn Schedule.update(edit self, key: K, before: Due?, after: Due?) {
-  proved require if before is some(due) { @has(Slot { key, due }) }
-  proved require every slot: Slot<K> {
-    if @has(slot) and slot.due == after { before == after }
-  }
-
-  proved require @count() < Size.largest()
+  proved require @can_update(key, before, after)
   claim @count() + count_of(before) <= (old self).count() + count_of(after)
   claim every slot: Slot<K> {
     @has(slot)
@@ -72,6 +67,15 @@ pub spec fn Schedule.has(self, slot: Slot<K>) -> Bool {
 }
 
 pub spec fn Schedule.count(self) -> Int { @queue.count() }
+
+// Whether the key is due at `before`, no other is due at `after`, and there's room for one more.
+pub spec fn Schedule.can_update(self, key: K, before: Due?, after: Due?) -> Bool {
+  (if before is some(due) { @has(Slot { key, due }) })
+    and (every slot: Slot<K> {
+      if @has(slot) and slot.due == after { before == after }
+    })
+    and @count() < Size.largest()
+}
 
 spec fn count_of(due: Due?) -> Int {
   if due is none { 0 } else { 1 }
