@@ -207,8 +207,7 @@ pub fn FairMap.insert(
   spec was = old self
   spec has_good_limits = not has_bad_limit(lifetime, idle)
 
-  // The new entry is in the map, as its owner's newest, and the one that it replaced is handed
-  // back.
+  // The new entry is in the map, as its owner's newest, and any that it replaced is handed back.
   claim if result is :stored(_, replaced) {
     has_good_limits
       and identical(replaced, was.entry(owner, key))
@@ -233,18 +232,22 @@ pub fn FairMap.insert(
 
   claim if result is :stored(evicted, _) {
     was.rules_choose(as_victims(evicted), owner, key, weight)
-      and was.would_evict(owner, key, weight, lifetime, idle)
-        == evicted.map(gone => (gone.owner, gone.key))
   }
 
   claim if result is :refused(reason, _) {
     was.justifies(reason, owner, key, weight, has_good_limits)
-      and was.would_evict(owner, key, weight, lifetime, idle) fails previewed
-      and previewed == reason
   }
 
   claim if result is :stored(evicted, _) { @has_lost_only(evicted, was, owner, key, weight) }
   claim @respects_guarantees(was, owner) and @respects_shares(was, owner) and @has_terms_of(was)
+
+  // A preview would have named just these entries, or given the same reason.
+  claim match result {
+    :stored(evicted, _) => was.would_evict(owner, key, weight, lifetime, idle)
+      == evicted.map(gone => (gone.owner, gone.key))
+    :refused(reason, _) =>
+      was.would_evict(owner, key, weight, lifetime, idle) fails previewed and previewed == reason
+  }
 
   victims = @plan(owner, key, weight, lifetime, idle) catch reason {
     return :refused(reason, value)
@@ -309,17 +312,23 @@ pub fn FairMap.set_weight(
 
   claim if growth > 0 and result is :changed(evicted) {
     was.rules_choose(as_victims(evicted), owner, key, weight)
-      and was.would_evict(owner, key, weight) == evicted.map(gone => (gone.owner, gone.key))
   }
 
   claim if result is :refused(reason) {
     was.justifies(reason, owner, key, weight, has_good_limits: true)
-      and was.would_evict(owner, key, weight) fails previewed
-      and previewed == reason
   }
 
   claim if result is :changed(evicted) { @has_lost_only(evicted, was, owner, key, weight) }
   claim @respects_guarantees(was, owner) and @respects_shares(was, owner) and @has_terms_of(was)
+
+  // A replacement's preview would have named just these entries, or given the same reason.
+  claim if growth > 0 and result is :changed(evicted) {
+    was.would_evict(owner, key, weight) == evicted.map(gone => (gone.owner, gone.key))
+  }
+
+  claim if result is :refused(reason) {
+    was.would_evict(owner, key, weight) fails previewed and previewed == reason
+  }
 
   entry = @entry(owner, key) else return :no_such_entry
 
