@@ -1,4 +1,4 @@
-// The growing value that README.md shows.
+// The growing value that README.md shows. The tests fail if the two differ.
 
 import fairmap { FairMap }
 

@@ -1,10 +1,14 @@
 import system { FakeLog, FakeStdout }
+import ./readme { expect_shown }
+
+const source: Str = embed "carts.stet"
 
 test "a cart grows until it has evicted the other, and is then refused more" {
   var stdout = FakeStdout.new()
   code = with Console = edit stdout, Log = FakeLog.new() { main() }
   expect code == 0
   expect stdout.out.utf8_lossy() == "dropped the cart of t2\nno room for milk\n"
+  expect_shown(source, printed: stdout.out.utf8_lossy())
 }
 
 test "a cart whose lifetime has ended takes no more items" {

@@ -1,4 +1,4 @@
-// The session store that README.md shows.
+// The session store that README.md shows. The tests fail if the two differ.
 
 import fairmap { FairMap }
 
