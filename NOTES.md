@@ -38,10 +38,6 @@
     deadline.
 
 ## Other rules
-- A share is an amount of weight, and not a proportion. An owner whose share is the whole budget can
-  evict all that isn't pinned or guaranteed.
-- Importance only orders the entries that one owner already has. A new entry isn't refused for being
-  less important than those that it evicts.
 - Pinning an overdue entry again, or setting its importance, returns true and leaves it overdue. It
   also stays overdue if its replacement is refused.
 - Unpinning an entry that isn't pinned returns `:unpinned`, and changes nothing.

@@ -7,6 +7,6 @@ test "the shop takes back space that the crawler borrowed, as README.md shows" {
   var stdout = FakeStdout.new()
   code = with Console = edit stdout, Log = FakeLog.new() { main() }
   expect code == 0
-  expect stdout.out.utf8_lossy() == "crawler lost a: contents of a\n"
+  expect stdout.out.utf8_lossy() == "crawler lost b\ncontents of d\n"
   expect_shown(source, printed: stdout.out.utf8_lossy())
 }
