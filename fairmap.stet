@@ -477,6 +477,7 @@ pub fn FairMap.renew(
 
   before = account.listing()
   account.renew(key, Limits.new(@now, lifetime, idle), @now)
+  prove account.listing().standing == before.standing  // This shortens the search.
   @roster.update(owner, before, account.listing())
   true
 }

@@ -46,6 +46,13 @@ internal fn evicts_fairly<Owner: Key + Copy + Owned, K: Key + Copy + Owned, V: O
   :stored(evicted, _) =
     map.insert(owner, key, value, weight, importance, lifetime, idle) else return []
   proof if was.insertion(owner, key, weight) is some(insertion) {
+    // The entry didn't fit until the last one went. Without these steps, that takes a long search.
+    taken = as_victims(evicted)
+    prove map.used == map.budget + insertion.shortfall - weight_of(taken)
+    prove if taken.last() is some(last) {
+      weight_of(taken) - last.candidate.weight < insertion.shortfall
+    }
+
     prove every other: Owner {
       every kept_key: K {
         if (other != owner or kept_key != key)

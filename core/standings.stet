@@ -81,6 +81,14 @@ pub fn Rivals.pop(edit self) -> Rival<Owner>? {
 
   // One more is read for each that's taken out, so the heap has one that's ahead of all the unread.
   if read_rival(edit @listed, @inserter) is some(rival) { @push(rival) }
+
+  // Without this step, the last claim takes a long search.
+  prove every rival: Rival<Owner> {
+    if (old self).has(rival) {
+      any ahead in @reached.items() { ahead.standing <= rival.standing }
+    }
+  }
+
   @reached.pop(is_ahead)
 }
 
