@@ -226,6 +226,7 @@ pub fn Account.unpinned_apart_from(self, key: K) -> Int {
 // and then it may still stay as it is, or fall.
 pub fn Account.may_add_to_pins(self, growth: Int) -> Bool { growth <= max(@share - @pinned, 0) }
 
+// Returns where the owner belongs in the map's roster.
 pub fn Account.listing(self) -> Listing { Listing { standing: @standing(), due: @next_due() } }
 
 // Returns none if there's no entry that another owner could evict.

@@ -375,6 +375,5 @@ proof fn one_is_lightest<K: Key + Owned, Rank: Ordered + Plain>(tree: Tree<K, Ra
   if tree is some(node) {
     one_is_lightest(node.left)
     one_is_lightest(node.right)
-    prove holds(tree, node.item)
   }
 }

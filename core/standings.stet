@@ -119,7 +119,10 @@ fn read_rival<Owner: Key + Copy + Owned>(
   }
 
   while listed.next() is some(entry) {
+    // The iterator still runs forward.
     invariant listed.is_valid() and not listed.is_reversed()
+
+    // Only the inserter has been passed over.
     invariant every rival: Rival<Owner> {
       if rival.owner != inserter { is_unread(listed, rival) == is_unread(old listed, rival) }
     }
